@@ -1,0 +1,47 @@
+// One carrier as the analyst enters it. Its numbers are whole counts of small units, so that
+// nothing is rounded on the way in.
+import decimal
+
+pub const speed_of_light = 299_792_458  // in metres a second, which is exact by definition
+
+pub type Positive = Int where it > 0
+pub type Noise = nanocycles(Positive) | nanometres(Positive)
+pub data Signal { hertz: Positive, noise: Noise }
+
+pub table SignalError | message: Str {
+  no_noise            | "expected MHZ:NOISE, such as 1575.42:0.01 or 1575.42:2mm"
+  bad_frequency       | "the frequency has to be in MHz, above 0 and below 9e12, with at most 6 decimals"
+  bad_cycles          | "the noise has to be in cycles, above 0 and below 9e9, with at most 9 decimals, or end in mm"
+  bad_length          | "noise in mm has to be above 0 and below 9e12, with at most 6 decimals"
+}
+
+// Reads a frequency in MHz and its noise, in cycles as in "1575.42:0.01" or as in "1575.42:2mm".
+pub fn Signal.parse(text: Str) -> Signal {
+  (frequency, some(noise)) = text.cut(':') else fail SignalError.no_noise
+  hertz = read_positive(frequency, 6) else fail SignalError.bad_frequency
+  Signal { hertz, noise: parse_noise(noise) }
+}
+
+fn parse_noise(text: Str) -> Noise {
+  if text.strip_suffix("mm") is some(length) {
+    return :nanometres(read_positive(length, 6) else fail SignalError.bad_length)
+  }
+
+  :nanocycles(read_positive(text, 9) else fail SignalError.bad_cycles)
+}
+
+fn read_positive(text: Str, places: Int) -> Positive? {
+  Positive.of(try decimal.read(text, places))
+}
+
+pub fn Signal.megahertz(self) -> Text { decimal.text(@hertz, 6).without_trailing_zeros() }
+
+// The noise in nanocycles, times the speed of light. Noise of either kind is whole in that unit.
+pub fn Signal.scaled_noise(self) -> i128 {
+  claim result > 0
+
+  match @noise {
+    :nanocycles(count) => i128(count) * speed_of_light
+    :nanometres(count) => i128(count) * @hertz
+  }
+}
