@@ -1,0 +1,8 @@
+// Signals that several modules' tests use.
+import ./combination { Carriers }
+import ./signal { Signal }
+
+pub fn carriers_of(text: Str) -> Carriers { Carriers(text.words().map(word => Signal.parse(word))) }
+
+// L1, L2 and L5, which are 154, 120 and 115 times 10.23 MHz.
+pub fn gps() -> Carriers { carriers_of("1575.42:0.01 1227.60:0.01 1176.45:0.01") }

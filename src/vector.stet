@@ -1,0 +1,18 @@
+// Exact sums of products of whole numbers.
+import big { Integer }
+
+// The sum of a[i] * b[i].
+pub spec fn dot(a: [Int], b: [Int]) -> Int {
+  range_list(0, a.size).sum(i => a[i] * (b.get(i) else 0))
+}
+
+pub spec fn values(numbers: [Integer]) -> [Int] { numbers.map(number => number.value()) }
+
+pub fn weighted_sum(factors: [Int], weights: [Integer]) -> Integer {
+  require factors.size == weights.size
+  claim result.value() == dot(factors, values(weights))
+
+  var total = Integer.from_int(0)
+  for i, factor in factors { total = total.add(weights[i].mul_int(factor)) }
+  total
+}
