@@ -1,15 +1,21 @@
 import cli
 import io
+import ./combination { Carriers }
+import ./report
 import ./signal { Signal }
+import ./tradeoffs { Limit, best_tradeoffs }
 
 // Finds whole-number combinations of navigation signals that lengthen the wavelength or cancel
 // atmospheric delay. Each SIGNAL is MHZ:NOISE, with the noise in cycles (1575.42:0.01) or in
 // millimetres (1575.42:2mm).
-data Options { signals: SignalTexts }
+data Options {
+  signals: SignalTexts,
+  limit: Limit = 10,  // the largest size of a coefficient
+}
 
 type SignalTexts = List<Text> where it.size > 0
 
-Options is cli.Cli { signals as "SIGNAL" }
+Options is cli.Cli { signals as "SIGNAL", limit as "-l --limit N" }
 
 fn main() -> u8 {
   options = cli.read<Options>("carriers") catch e { return cli.report(e) }
@@ -23,7 +29,18 @@ fn main() -> u8 {
     signals.push(signal)
   }
 
-  for signal in signals { Console.print("{signal.megahertz()} MHz") }
+  io.write_stdout(analyse(Carriers(signals), options)) catch e {
+    return io.report(3, "carriers: the output is incomplete: {e}")
+  }
 
   0
+}
+
+fn analyse(carriers: Carriers, options: Options) -> Text {
+  tradeoffs = best_tradeoffs(carriers, options.limit)
+  sections = [
+    report.signals_section(carriers),
+    report.tradeoffs_section(carriers, options.limit, tradeoffs),
+  ]
+  sections.join("\n")
 }

@@ -66,7 +66,7 @@ fn search(
 
   side = widest_side(low.coefficients, high.coefficients) else {
     found.retain(rival => not best.beats(rival.cost))
-    found.push(Combination { coefficients: low.coefficients, cost: best })
+    found.push(Combination { coefficients: copy low.coefficients, cost: best })
     return
   }
 

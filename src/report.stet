@@ -1,0 +1,66 @@
+// Lays out the results as text.
+import printf
+import unicode { Align }
+import ./combination { Carriers, Combination }
+import ./figures { Figures }
+
+const measure_titles: List<Text> = ["wavelength", "noise", "noise", "delay", "delay"]
+const measure_units: List<Text> = ["m", "cycles", "mm", "cycles/m", "m/m"]
+
+pub fn signals_section(carriers: Carriers) -> Text {
+  var rows: List<List<Text>> = [["", "frequency"] + measure_titles, ["", "MHz"] + measure_units]
+  for index, signal in carriers.signals {
+    alone = List.filled_by(carriers.count(), i => Int(i == index))
+    rows.push([signal_name(index), signal.megahertz()] + measure_cells(Figures(carriers, alone)))
+  }
+
+  "Signals (delays are for each metre that {signal_name(0)} is delayed)\n" + table_text(rows)
+}
+
+pub fn tradeoffs_section(carriers: Carriers, limit: Int, tradeoffs: [Combination]) -> Text {
+  names = List.filled_by(carriers.count(), index => signal_name(index))
+  var rows: List<List<Text>> = [names + measure_titles, names.map(_ => Text()) + measure_units]
+  for tradeoff in tradeoffs { rows.push(combination_cells(carriers, tradeoff)) }
+
+  var text = "Best tradeoffs with coefficients from -{limit} to {limit}\n" + table_text(rows)
+  if not tradeoffs.any(tradeoff => tradeoff.is_delay_free()) {
+    text.add("No combination within this limit is delay-free.\n")
+  }
+
+  text
+}
+
+fn signal_name(index: Size) -> Text { "N{index + 1}" }
+
+fn combination_cells(carriers: Carriers, combination: Combination) -> List<Text> {
+  combination.coefficients.map(coefficient => "{coefficient}")
+    + measure_cells(Figures(carriers, combination.coefficients))
+    + [delay_note(combination)]
+}
+
+fn delay_note(combination: Combination) -> Text {
+  if combination.is_delay_free() { "delay-free" } else { "" }
+}
+
+fn measure_cells(figures: Figures) -> List<Text> {
+  [
+    number_text(figures.wavelength, 4),
+    number_text(figures.noise_cycles, 4),
+    number_text(figures.noise_metres() * 1000.0, 2),
+    number_text(figures.delay_cycles(), 4),
+    number_text(figures.delay_ratio, 4),
+  ]
+}
+
+// A number too small for its decimal places gets an exponent, so that only zero reads as zero.
+fn number_text(number: F64, places: Int) -> Text {
+  if number == 0.0 { return "0" }
+  if number.abs() * F64(10).powi(places) < 10.0 { return printf.format_double(number, 'e', 1) }
+  number.to_fixed(places)
+}
+
+// The first row has the titles. Any cell beyond them is a note.
+fn table_text(rows: [List<Text>]) -> Text {
+  table = unicode.format_table(rows, List.filled(rows[0].size, Align.right))
+  table.lines().map(line => "  {line.trim_end()}\n").join("")
+}
