@@ -3,6 +3,7 @@ import printf
 import unicode { Align }
 import ./combination { Carriers, Combination }
 import ./figures { Figures }
+import ./vector { unit }
 
 const measure_titles: List<Text> = ["wavelength", "noise", "noise", "delay", "delay"]
 const measure_units: List<Text> = ["m", "cycles", "mm", "cycles/m", "m/m"]
@@ -10,7 +11,7 @@ const measure_units: List<Text> = ["m", "cycles", "mm", "cycles/m", "m/m"]
 pub fn signals_section(carriers: Carriers) -> Text {
   var rows: List<List<Text>> = [["", "frequency"] + measure_titles, ["", "MHz"] + measure_units]
   for index, signal in carriers.signals {
-    alone = List.filled_by(carriers.count(), i => Int(i == index))
+    alone = unit(carriers.count(), index)
     rows.push([signal_name(index), signal.megahertz()] + measure_cells(Figures(carriers, alone)))
   }
 

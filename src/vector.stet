@@ -16,3 +16,8 @@ pub fn weighted_sum(factors: [Int], weights: [Integer]) -> Integer {
   for i, factor in factors { total = total.add(weights[i].mul_int(factor)) }
   total
 }
+
+// A 1 at `index`, among zeros.
+pub fn unit(count: Size, index: Size) -> List<Int> {
+  List.filled_by(count, i => if i == index { 1 } else { 0 })
+}
