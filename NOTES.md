@@ -4,7 +4,7 @@
 - **Are noise and delay compared in cycles or in metres?** The spec doesn't say. Its aim is to count cycles, so they're compared in cycles, and printed in both. Whatever is unbeaten in cycles is unbeaten in metres too, so the list is right on either reading. But it leaves out combinations that only win in metres, such as most narrow lanes.
 - **Does a combination whose frequencies add up to zero count?** It has no wavelength and measures no distance, so it's neither listed nor a rival to those that are.
 - **Which set is the one to recommend?** Many convert back. The command prefers listed combinations, and among them those with the least expected error in cycles. That takes two figures that the spec doesn't name, so they're options with defaults.
-- **May the set hold a combination that's beaten?** The best tradeoffs don't always contain a set that converts back. Converting back comes first: an original signal then stays in the set, and is marked as beaten.
+- **May the set hold a combination that's beaten?** The best tradeoffs don't always contain a set that converts back. Converting back comes first: an original signal stays in the set if no tradeoff can take its place, and is marked as beaten.
 
 ## Rules that must always hold
 1. A combination that's called delay-free cancels the delay exactly, however small a leftover would be.
@@ -19,3 +19,4 @@
 - Combinations that tie on all three measures don't beat each other, so all of them are listed.
 - Two signals may have the same frequency, and one signal alone is accepted.
 - The signals' noise is taken to be independent.
+- The set is improved one exchange at a time, until no single exchange helps. So it may not be the best of all sets, and now and then it keeps a beaten signal that a different set would avoid.

@@ -32,3 +32,15 @@ pub fn Figures.noise_metres(self) -> F64 { @noise_cycles * @wavelength }
 
 // The cycles of delay for each metre that the first signal is delayed.
 pub fn Figures.delay_cycles(self) -> F64 { @delay_ratio / @wavelength }
+
+pub type Metres = F64 where 0.0 <= it <= F64.max_value(), "has to be 0 or more"
+
+// What's still unknown when cycles are counted, as standard deviations.
+pub data Uncertainty { range: Metres, first_delay: Metres }
+
+// How far the measured count is likely to be from the true one, in cycles.
+pub fn Figures.expected_error(self, uncertainty: Uncertainty) -> F64 {
+  from_range = uncertainty.range / @wavelength
+  from_delay = uncertainty.first_delay * @delay_cycles()
+  @noise_cycles.hypot(from_range).hypot(from_delay)
+}

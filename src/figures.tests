@@ -23,3 +23,9 @@ test "cancelling the delay with L1 and L2 costs three times the noise" {
 test "a metre of delay is 5.255 cycles of L1" {
   expect Figures(gps(), [1, 0, 0]).delay_cycles().to_fixed(3) == "5.255"
 }
+
+test "the parts of the expected error add in squares" {
+  figures = Figures { wavelength: 2.0, noise_cycles: 0.03, delay_ratio: -4.0 }
+  error = figures.expected_error(Uncertainty { range: 0.08, first_delay: 0.06 })
+  expect error.to_fixed(6) == "0.130000"  // from 0.03, 0.04 and 0.12
+}

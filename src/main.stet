@@ -1,6 +1,8 @@
 import cli
 import io
 import ./combination { Carriers }
+import ./figures { Metres, Uncertainty }
+import ./recommend { recommend }
 import ./report
 import ./signal { Signal }
 import ./tradeoffs { Limit, best_tradeoffs }
@@ -10,12 +12,19 @@ import ./tradeoffs { Limit, best_tradeoffs }
 // millimetres (1575.42:2mm).
 data Options {
   signals: SignalTexts,
-  limit: Limit = 10,  // the largest size of a coefficient
+  limit: Limit = 10,          // the largest size of a coefficient
+  range_error: Metres = 0.5,  // how well the range is known, for picking the set
+  delay_error: Metres = 0.1,  // how well the first signal's delay is known, for picking the set
 }
 
 type SignalTexts = List<Text> where it.size > 0
 
-Options is cli.Cli { signals as "SIGNAL", limit as "-l --limit N" }
+Options is cli.Cli {
+  signals as "SIGNAL",
+  limit as "-l --limit N",
+  range_error as "--range-error METRES",
+  delay_error as "--delay-error METRES"
+}
 
 fn main() -> u8 {
   options = cli.read<Options>("carriers") catch e { return cli.report(e) }
@@ -38,9 +47,12 @@ fn main() -> u8 {
 
 fn analyse(carriers: Carriers, options: Options) -> Text {
   tradeoffs = best_tradeoffs(carriers, options.limit)
+  uncertainty = Uncertainty { range: options.range_error, first_delay: options.delay_error }
+  basis = recommend(carriers, tradeoffs, uncertainty)
   sections = [
     report.signals_section(carriers),
     report.tradeoffs_section(carriers, options.limit, tradeoffs),
+    report.set_section(carriers, basis, tradeoffs, uncertainty),
   ]
   sections.join("\n")
 }

@@ -1,5 +1,6 @@
 // These tests run the real main on a simulated machine.
 import server/scenarios { CommandResult, run_command }
+import ./samples { SmallLimit, SmallSignals }
 
 fn with_tool(scene: fn()) { scenarios.run(main, autostart: false, scene) }
 
@@ -18,6 +19,16 @@ test "the report for two signals" with scenarios {
        0   1      0.2442  0.0082   2.00    6.7440   1.6469
        1   0      0.1903  0.0105   2.00    5.2550   1.0000
     No combination within this limit is delay-free.
+
+    Recommended set, for a range known to 0.5 m and a delay known to 0.1 m
+          N1  N2  wavelength   noise  noise     delay    delay   error
+                           m  cycles     mm  cycles/m      m/m  cycles
+      C1   1  -1      0.8619  0.0133  11.48   -1.4889  -1.2833  0.5991
+      C2   0   1      0.2442  0.0082   2.00    6.7440   1.6469  2.1556
+
+    Original cycle counts
+      N1 = C1 + C2
+      N2 = C2
 
     """
   with_tool(() => {
@@ -40,6 +51,67 @@ test "only an exact cancellation is called delay-free, or printed as 0" with sce
     expect lines_noted("1575.420001:2mm 1227.60:2mm -l 77", "delay-free") == []
     expect lines_noted("1575.420001:2mm 1227.60:2mm -l 77", "e-09")
       == ["77 -60 0.0063 0.9468 5.96 -2.6e-07 -1.6e-09"]
+  })
+}
+
+test "a member of the set that isn't a tradeoff is marked" with scenarios {
+  with_tool(() => {
+    expect lines_noted("1200:0.01 1200:0.02", "beaten, but completes the set")
+      == ["C2 0 1 0.2498 0.0200 5.00 4.0028 1.0000 2.0411 beaten, but completes the set"]
+  })
+}
+
+test "the options for what's known change the set" with scenarios {
+  with_tool(() => {
+    output = run_command("1575.42:0.01 1227.60:0.02 --range-error 0 --delay-error 0").stdout
+    expect output.contains("a range known to 0 m and a delay known to 0 m")
+    expect output.ends_with("N1 = C1\n  N2 = C2\n")
+  })
+}
+
+fn number(text: Str) -> Int { text.to_int() else panic("expected a number") }
+
+// Works out a printed sum, such as "-C1 + 4*C3".
+fn evaluate(sum: Str, members: Map<Text, Int>) -> Int {
+  var total = 0
+  for term in sum.replace("- ", "-").replace("+ ", "").words() {
+    sign = if term.starts_with("-") { -1 } else { 1 }
+    (first, second) = term.trim_prefix("-").cut('*')
+    total += sign
+      * if second is some(name) { number(first) * members[name] } else { members[first] }
+  }
+
+  total
+}
+
+test "the printed formulas undo the printed set" (
+  signals: SmallSignals,
+  limit: SmallLimit,
+  counts: [i32; 4],
+) with scenarios {
+  arguments = signals.map(signal => "{1100 + 40 * signal.hertz}:{signal.nanocycles}mm").join(" ")
+  with_tool(() => {
+    output = run_command("{arguments} -l {limit}").stdout
+    var members = Map<Text, Int>(), recovered = List<Int>()
+    for line in output.lines() {
+      words = line.words().list()
+      if line.starts_with("  C") {
+        var combined = 0
+        for i in 0..signals.size { combined += number(words[i + 1]) * counts[i] }
+        members[words[0]] = combined
+      } else if line.cut('=') is (_, some(sum)) {
+        recovered.push(evaluate(sum, members))
+      }
+    }
+
+    expect recovered == counts[..signals.size].map(count => Int(count))
+  })
+}
+
+test "an uncertainty that's negative or not a number is refused" with scenarios {
+  with_tool(() => {
+    result = run_command("1:1 {each("--range-error", "--delay-error")} {each("-1", "nan", "inf")}")
+    expect result.exit_code == 2 and result.stdout == "" and result.stderr != ""
   })
 }
 

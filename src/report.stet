@@ -1,8 +1,10 @@
 // Lays out the results as text.
+import big { Integer }
 import printf
 import unicode { Align }
+import ./basis { Basis }
 import ./combination { Carriers, Combination }
-import ./figures { Figures }
+import ./figures { Figures, Uncertainty }
 import ./vector { unit }
 
 const measure_titles: List<Text> = ["wavelength", "noise", "noise", "delay", "delay"]
@@ -19,9 +21,11 @@ pub fn signals_section(carriers: Carriers) -> Text {
 }
 
 pub fn tradeoffs_section(carriers: Carriers, limit: Int, tradeoffs: [Combination]) -> Text {
-  names = List.filled_by(carriers.count(), index => signal_name(index))
+  names = signal_names(carriers)
   var rows: List<List<Text>> = [names + measure_titles, names.map(_ => Text()) + measure_units]
-  for tradeoff in tradeoffs { rows.push(combination_cells(carriers, tradeoff)) }
+  for tradeoff in tradeoffs {
+    rows.push(combination_cells(carriers, tradeoff) + notes(tradeoff))
+  }
 
   var text = "Best tradeoffs with coefficients from -{limit} to {limit}\n" + table_text(rows)
   if not tradeoffs.any(tradeoff => tradeoff.is_delay_free()) {
@@ -31,16 +35,73 @@ pub fn tradeoffs_section(carriers: Carriers, limit: Int, tradeoffs: [Combination
   text
 }
 
+// Lists the set from the least expected error to the most, and then how to convert back.
+pub fn set_section(
+  carriers: Carriers,
+  basis: Basis,
+  tradeoffs: [Combination],
+  uncertainty: Uncertainty,
+) -> Text {
+  errors = basis.rows.map(row => Figures(carriers, row).expected_error(uncertainty))
+  order = List.filled_by(errors.size, at => at).sorted_by(at => errors[at])
+  names = [Text()] + signal_names(carriers)
+  var rows: List<List<Text>> = [
+    names + measure_titles + ["error"],
+    names.map(_ => Text()) + measure_units + ["cycles"],
+  ]
+  for place, at in order {
+    member = carriers.combine(basis.rows[at])
+    var row = [member_name(place)] + combination_cells(carriers, member)
+    row.push(number_text(errors[at], 4))
+    row.append(notes(member))
+    if not tradeoffs.has(member) { row.push("beaten, but completes the set") }
+    rows.push(row)
+  }
+
+  var text = "Recommended set, for a range known to {uncertainty.range} m"
+  text.add(" and a delay known to {uncertainty.first_delay} m\n{table_text(rows)}")
+  text.add("\nOriginal cycle counts\n")
+  for index in 0..carriers.count() {
+    factors = order.map(at => copy basis.columns[at][index])
+    text.add("  {signal_name(index)} = {sum_text(factors)}\n")
+  }
+
+  text
+}
+
+// Writes a sum of the set's members, such as "-C1 + 4*C3".
+fn sum_text(factors: [Integer]) -> Text {
+  var text = ""
+  for place, factor in factors {
+    if factor.is_zero() { continue }
+    if not text.is_empty() {
+      text.add(if factor.negative { " - " } else { " + " })
+    } else if factor.negative {
+      text.add("-")
+    }
+
+    if factor.abs() != Integer.from_int(1) { text.add("{factor.abs()}*") }
+    text.add(member_name(place))
+  }
+
+  text
+}
+
+fn member_name(place: Size) -> Text { "C{place + 1}" }
+
+fn signal_names(carriers: Carriers) -> List<Text> {
+  List.filled_by(carriers.count(), index => signal_name(index))
+}
+
 fn signal_name(index: Size) -> Text { "N{index + 1}" }
 
 fn combination_cells(carriers: Carriers, combination: Combination) -> List<Text> {
   combination.coefficients.map(coefficient => "{coefficient}")
     + measure_cells(Figures(carriers, combination.coefficients))
-    + [delay_note(combination)]
 }
 
-fn delay_note(combination: Combination) -> Text {
-  if combination.is_delay_free() { "delay-free" } else { "" }
+fn notes(combination: Combination) -> List<Text> {
+  if combination.is_delay_free() { ["delay-free"] } else { [] }
 }
 
 fn measure_cells(figures: Figures) -> List<Text> {

@@ -1,0 +1,48 @@
+import ./samples { SmallLimit, SmallSignals, carriers_of, gps, small_carriers }
+import ./tradeoffs { Limit, best_tradeoffs }
+
+const usual = Uncertainty { range: 0.5, first_delay: 0.1 }
+
+fn recommended(carriers: Carriers, limit: Limit, uncertainty: Uncertainty) -> List<List<Int>> {
+  recommend(carriers, best_tradeoffs(carriers, limit), uncertainty).rows.sorted()
+}
+
+fn determinant(rows: [List<Int>]) -> Int {
+  if rows.is_empty() { return 1 }
+  var total = 0
+  for column, entry in rows[0] {
+    minor = determinant(rows[1..].map(row => row[..column] + row[column + 1..]))
+    total += if column % 2 == 0 { entry * minor } else { -entry * minor }
+  }
+
+  total
+}
+
+test "a set has a determinant of 1 or -1, and holds only tradeoffs and original signals" (
+  signals: SmallSignals,
+  limit: SmallLimit,
+  uncertainty: Uncertainty,
+) {
+  carriers = small_carriers(signals)
+  listed = best_tradeoffs(carriers, limit).map(tradeoff => copy tradeoff.coefficients)
+  rows = recommended(carriers, limit, uncertainty)
+  expect rows.size == signals.size and determinant(rows).abs() == 1
+  for row in rows {
+    expect listed.has(row) or (row.has(1) and row.count(k => k != 0) == 1)
+  }
+}
+
+test "GPS gets three wide lanes" {
+  expect recommended(gps(), 10, usual) == [[0, 1, -1], [1, -7, 6], [4, -8, 3]]
+}
+
+test "with nothing unknown but noise, the signals are best left alone" {
+  expect recommended(gps(), 10, Uncertainty { range: 0.0, first_delay: 0.0 })
+    == [[0, 0, 1], [0, 1, 0], [1, 0, 0]]
+}
+
+test "a beaten signal stays if the tradeoffs can't make a set" {
+  carriers = carriers_of("1200:0.01 1200:0.02")
+  expect best_tradeoffs(carriers, 5).size == 1
+  expect recommended(carriers, 5, usual) == [[0, 1], [1, 0]]
+}
