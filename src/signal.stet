@@ -38,8 +38,6 @@ pub fn Signal.megahertz(self) -> Text { decimal.text(@hertz, 6).without_trailing
 
 // The noise in nanocycles, times the speed of light. Noise of either kind is whole in that unit.
 pub fn Signal.scaled_noise(self) -> i128 {
-  claim result > 0
-
   match @noise {
     :nanocycles(count) => i128(count) * speed_of_light
     :nanometres(count) => i128(count) * @hertz

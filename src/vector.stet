@@ -8,6 +8,8 @@ pub spec fn dot(a: [Int], b: [Int]) -> Int {
 
 pub spec fn values(numbers: [Integer]) -> [Int] { numbers.map(number => number.value()) }
 
+pub spec fn squares(numbers: [Int]) -> [Int] { numbers.map(number => number * number) }
+
 pub fn weighted_sum(factors: [Int], weights: [Integer]) -> Integer {
   require factors.size == weights.size
   claim result.value() == dot(factors, values(weights))
