@@ -60,6 +60,17 @@ pub spec fn Measures.is_better(self, other: Measures) -> Bool {
   @is_no_worse(other) and not other.is_no_worse(self)
 }
 
+// The same comparison with noise and delay in metres, where each is multiplied by the wavelength.
+pub spec fn Measures.is_no_worse_in_metres(self, other: Measures) -> Bool {
+  @lane <= other.lane
+    and @variance * (other.lane * other.lane) <= other.variance * (@lane * @lane)
+    and @delay * other.lane <= other.delay * @lane
+}
+
+pub spec fn Measures.is_better_in_metres(self, other: Measures) -> Bool {
+  @is_no_worse_in_metres(other) and not other.is_no_worse_in_metres(self)
+}
+
 pub fn Carriers.new(signals: [Signal]) -> Carriers {
   require signals.size > 0
   claim result.signals == signals

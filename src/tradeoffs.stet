@@ -2,22 +2,49 @@
 //
 // The search splits the range of coefficients into ever smaller boxes. It skips a box if even the
 // best cost that the box could hold is beaten by a combination that has been found.
+part proofs/tradeoffs
+
 import big { Integer }
-import ./combination { Carriers, Combination, Cost }
+import ./combination { Carriers, Combination, Cost, Measures }
+import ./vector { dot, dot_le, dot_with_item, squares, values }
 
 // The top of this range keeps the square of a coefficient in an Int.
 pub type Limit = Int where 1 <= it <= 1_000_000_000
+
+// The combinations that compete: those within the limit that have a wavelength. Of a combination
+// and its negative, it's the one with the positive frequency.
+pub spec fn is_allowed(carriers: Carriers, limit: Int, coefficients: [Int]) -> Bool {
+  coefficients.size == carriers.signals.size
+    and coefficients.all(coefficient => -limit <= coefficient <= limit)
+    and carriers.measures(coefficients).lane > 0
+}
+
+// The combination is in the list, or something in the list beats it.
+pub spec fn accounts_for(carriers: Carriers, list: [Combination], coefficients: [Int]) -> Bool {
+  any listed in list {
+    listed.coefficients == coefficients
+      or listed.cost.value().is_better(carriers.measures(coefficients))
+  }
+}
 
 // The lowest or the highest coefficients in a box. Frequency and delay both rise with each
 // coefficient, so a box's two corners have their extremes.
 data Corner { coefficients: List<Int>, lane: i128, delay: Integer }
 
 fn Corner.new(carriers: Carriers, coefficient: Int) -> Corner {
+  claim result.is_measured(carriers) and result.coefficients.all(each => each == coefficient)
+
   coefficients = List.filled(carriers.count(), coefficient)
   Corner { lane: carriers.lane(coefficients), delay: carriers.delay(coefficients), coefficients }
 }
 
 fn Corner.moved(self, carriers: Carriers, side: Size, coefficient: Int) -> Corner {
+  proved require @is_measured(carriers) and side < @coefficients.size
+  claim result.is_measured(carriers)
+  claim result.coefficients == @coefficients.with_item_at(side, coefficient)
+
+  proof dot_with_item(@coefficients, carriers.lanes, side, coefficient)
+  proof dot_with_item(@coefficients, values(carriers.delays), side, coefficient)
   step = coefficient - @coefficients[side]
   var coefficients = copy @coefficients
   coefficients[side] = coefficient
@@ -30,15 +57,51 @@ fn Corner.moved(self, carriers: Carriers, side: Size, coefficient: Int) -> Corne
 
 // Returns the best tradeoffs, from the longest wavelength to the shortest.
 pub fn best_tradeoffs(carriers: Carriers, limit: Limit) -> List<Combination> {
+  claim every listed in result {
+    is_allowed(carriers, limit, listed.coefficients)
+      and listed.cost.value() == carriers.measures(listed.coefficients)
+  }
+
+  // Nothing that's listed is beaten.
+  claim every rival: List<Int> {
+    if is_allowed(carriers, limit, rival) {
+      every listed in result {
+        not carriers.measures(rival).is_better(carriers.measures(listed.coefficients))
+      }
+    }
+  }
+
+  // Nor is it beaten for someone who reads the noise and the delay in metres.
+  claim every rival: List<Int> {
+    if is_allowed(carriers, limit, rival) {
+      every listed in result {
+        not carriers.measures(rival).is_better_in_metres(carriers.measures(listed.coefficients))
+      }
+    }
+  }
+
+  // Nothing is missed.
+  claim every other: List<Int> {
+    if is_allowed(carriers, limit, other) { accounts_for(carriers, result, other) }
+  }
+
   var found = List<Combination>()
-  search(
-    carriers,
-    Corner(carriers, -limit),
-    Corner(carriers, limit),
-    Integer.from_int(0),
-    edit found,
-  )
+  low = Corner(carriers, -limit)
+  high = Corner(carriers, limit)
+  proof no_variance_around_zero(carriers, low.coefficients, high.coefficients)
+  search(carriers, low, high, Integer.from_int(0), edit found)
   found.sort_with(is_listed_before)
+  prove every rival: List<Int> {
+    every listed in found {
+      if carriers.measures(rival).lane > 0
+          and carriers.measures(rival).is_better_in_metres(carriers.measures(listed.coefficients)) {
+        carriers.measures(rival).is_better(carriers.measures(listed.coefficients))
+      }
+    }
+  } by {
+    better_in_cycles_too(carriers, rival, listed.coefficients)
+  }
+
   found
 }
 
@@ -57,6 +120,33 @@ fn search(
   take variance: Integer,
   edit found: List<Combination>,
 ) {
+  proved require low.is_measured(carriers) and high.is_measured(carriers)
+  proved require is_in_box(low.coefficients, low.coefficients, high.coefficients)
+  proved require variance.value() == least_variance(carriers, low.coefficients, high.coefficients)
+  proved require is_front(carriers, found)
+  claim is_front(carriers, found)
+  claim every member in found {
+    (old found).has(member) or is_in_box(member.coefficients, low.coefficients, high.coefficients)
+  }
+
+  claim every other: List<Int> {
+    if accounts_for(carriers, old found, other) { accounts_for(carriers, found, other) }
+  }
+
+  claim every other: List<Int> {
+    if is_in_box(other, low.coefficients, high.coefficients) and carriers.measures(other).lane > 0 {
+      accounts_for(carriers, found, other)
+    }
+  }
+
+  prove every other: List<Int> {
+    if is_in_box(other, low.coefficients, high.coefficients) {
+      is_bounded(carriers, other, low, high)
+    }
+  } by {
+    box_bounds(carriers, other, low, high)
+  }
+
   // A negative frequency is the mirror image of a positive one, and zero has no wavelength.
   if high.lane <= 0 { return }
 
@@ -65,8 +155,9 @@ fn search(
   if found.any(rival => rival.cost.beats(best)) { return }
 
   side = widest_side(low.coefficients, high.coefficients) else {
-    found.retain(rival => not best.beats(rival.cost))
-    found.push(Combination { coefficients: copy low.coefficients, cost: best })
+    prove low.coefficients == high.coefficients
+    proof variance_of_one(carriers, low.coefficients)
+    admit(carriers, Combination { coefficients: copy low.coefficients, cost: best }, edit found)
     return
   }
 
@@ -76,6 +167,17 @@ fn search(
   upper_low = low.moved(carriers, side, middle + 1)
   weight = carriers.variances[side]
   before = least_square(first, last)
+  proof variance_of_half(
+    carriers, low.coefficients, high.coefficients, low.coefficients, lower_high.coefficients, side,
+  )
+  proof variance_of_half(
+    carriers, low.coefficients, high.coefficients, upper_low.coefficients, high.coefficients, side,
+  )
+  prove every other: List<Int> {
+    is_in_box(other, low.coefficients, high.coefficients)
+      == (is_in_box(other, low.coefficients, lower_high.coefficients)
+        or is_in_box(other, upper_low.coefficients, high.coefficients))
+  }
 
   // The half that's nearer to zero goes first, since its low noise rules out the most.
   if middle >= 0 {
@@ -89,8 +191,24 @@ fn search(
   }
 }
 
+// Adds a combination that none of those found beats, and drops those that it beats.
+fn admit(carriers: Carriers, take newcomer: Combination, edit found: List<Combination>) {
+  proved require is_front(carriers, found) and is_true(carriers, newcomer)
+  proved require every rival in found { not rival.cost.value().is_better(newcomer.cost.value()) }
+  claim is_front(carriers, found) and found.has(old newcomer)
+  claim every member in found { (old found).has(member) or member == old newcomer }
+  claim every other: List<Int> {
+    if accounts_for(carriers, old found, other) { accounts_for(carriers, found, other) }
+  }
+
+  found.retain(rival => not newcomer.cost.beats(rival.cost))
+  found.push(newcomer)
+}
+
 // The least square of a number from `first` to `last`.
 fn least_square(first: Int, last: Int) -> Int {
+  claim result == nearest_zero(first, last) * nearest_zero(first, last)
+
   if first > 0 { first * first } else if last < 0 { last * last } else { 0 }
 }
 
@@ -100,6 +218,11 @@ fn distance_from_zero(low: Integer, high: Integer) -> Integer {
 
 // Returns none if the box holds just one combination.
 fn widest_side(low: [Int], high: [Int]) -> Size? {
+  claim if result is some(side) { side < low.size and low[side] < high[side] }
+  claim if result is none {
+    every side in 0..low.size { high[side] <= low[side] }
+  }
+
   var widest: Size? = none, widest_width = 0
   for side in 0..low.size {
     width = high[side] - low[side]

@@ -23,3 +23,14 @@ pub fn weighted_sum(factors: [Int], weights: [Integer]) -> Integer {
 pub fn unit(count: Size, index: Size) -> List<Int> {
   List.filled_by(count, i => if i == index { 1 } else { 0 })
 }
+
+pub proof fn dot_with_item(a: [Int], b: [Int], at: Int, item: Int) {
+  require a.size == b.size, 0 <= at < a.size
+  claim dot(a.with_item_at(at, item), b) == dot(a, b) + (item - a[at]) * b[at]
+}
+
+pub proof fn dot_le(small: [Int], large: [Int], weights: [Int]) {
+  require small.size == weights.size, large.size == weights.size
+  require every i in 0..weights.size { small[i] <= large[i] and weights[i] >= 0 }
+  claim dot(small, weights) <= dot(large, weights)
+}
