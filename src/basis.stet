@@ -1,17 +1,67 @@
 // A set of combinations from whose cycle counts the original ones can be recovered. It's a square
 // matrix of whole numbers, kept together with its inverse, which is whole too.
+part proofs/basis
+
 import big { Integer }
-import ./vector { unit, weighted_sum }
+import ./vector { dot, dot_linear, dot_unit, is_unit, unit, values, weighted_sum }
 
 pub type Basis {
   pub readonly rows: List<List<Int>>,         // each combination's coefficients
   pub readonly columns: List<List<Integer>>,  // what one cycle of each adds to the original counts
 }
+  claim is_square(@rows, @columns)
+  // Combining any cycle counts and converting back gives the original ones.
+  claim every counts: List<Int> {
+    if counts.size == @rows.size { recovers(@rows, @columns, counts) }
+  }
+  // One cycle of a member, converted back and combined again, is one of it and none of the others.
+  claim is_inverse(@rows, @columns)
+
+pub spec fn is_square(rows: [List<Int>], columns: [List<Integer>]) -> Bool {
+  columns.size == rows.size
+    and every m in 0..rows.size { rows[m].size == rows.size and columns[m].size == rows.size }
+}
+
+// The count that converting back gives one signal, once `counts` have been combined.
+pub spec fn recovered(
+  rows: [List<Int>],
+  columns: [List<Integer>],
+  counts: [Int],
+  signal: Int,
+) -> Int {
+  require is_square(rows, columns), 0 <= signal < rows.size
+
+  range_list(0, rows.size).sum(m => dot(rows[m], counts) * columns[m][signal].value())
+}
+
+pub spec fn recovers(rows: [List<Int>], columns: [List<Integer>], counts: [Int]) -> Bool {
+  is_square(rows, columns)
+    and counts.size == rows.size
+    and every signal in 0..rows.size { recovered(rows, columns, counts, signal) == counts[signal] }
+}
+
+pub spec fn is_inverse(rows: [List<Int>], columns: [List<Integer>]) -> Bool {
+  every m, row in rows {
+    every n, column in columns {
+      dot(row, values(column)) == if m == n { 1 } else { 0 }
+    }
+  }
+}
 
 // The signals themselves, uncombined.
 pub fn Basis.new(count: Size) -> Basis {
+  claim result.rows.size == count and every at, row in result.rows { is_unit(row, at) }
+
   rows = List.filled_by(count, index => unit(count, index))
   columns = rows.map(row => row.map(entry => Integer.from_int(entry)))
+  prove every m in 0..count { is_unit(rows[m], m) and is_unit(values(columns[m]), m) }
+  proof identity_is_inverse(rows, columns)
+  prove every counts: List<Int> {
+    if counts.size == count { recovers(rows, columns, counts) }
+  } by {
+    identity_recovers(rows, columns, counts)
+  }
+
   Basis { rows, columns }
 }
 
@@ -19,6 +69,8 @@ pub fn Basis.new(count: Size) -> Basis {
 // combination, written in terms of the rows, takes that row exactly once, added or subtracted.
 pub fn Basis.exchange(edit self, at: Size, row: [Int]) -> Bool {
   require at < @rows.size, row.size == @rows.size
+  claim @rows == if result { (old @rows).with_item_at(at, row) } else { old @rows }
+  claim result == (dot(row, values((old @columns)[at])) is 1 | -1)
 
   some(sign) = weighted_sum(row, @columns[at]).to_int() else return false
   if sign != 1 and sign != -1 { return false }
@@ -30,11 +82,23 @@ pub fn Basis.exchange(edit self, at: Size, row: [Int]) -> Bool {
   })
 
   @rows[at] = copy row
+  prove is_exchange(old @rows, old @columns, @rows, @columns, at, sign)
+  proof exchange_keeps_inverse(old @rows, old @columns, @rows, @columns, at, sign)
+  prove every counts: List<Int> {
+    if counts.size == @rows.size { recovers(@rows, @columns, counts) }
+  } by {
+    exchange_recovers(old @rows, old @columns, @rows, @columns, at, sign, counts)
+  }
+
   true
 }
 
 fn minus_multiple(column: [Integer], factor: Integer, pivot: [Integer]) -> List<Integer> {
   require column.size == pivot.size
+  claim result.size == column.size
+  claim every i, entry in result {
+    entry.value() == column[i].value() - factor.value() * pivot[i].value()
+  }
 
   List.filled_by(column.size, i => column[i].sub(factor.mul(pivot[i])))
 }

@@ -20,7 +20,15 @@ pub fn weighted_sum(factors: [Int], weights: [Integer]) -> Integer {
 }
 
 // A 1 at `index`, among zeros.
+pub spec fn is_unit(vector: [Int], index: Int) -> Bool {
+  every i, entry in vector {
+    entry == if i == index { 1 } else { 0 }
+  }
+}
+
 pub fn unit(count: Size, index: Size) -> List<Int> {
+  claim result.size == count and is_unit(result, index)
+
   List.filled_by(count, i => if i == index { 1 } else { 0 })
 }
 
@@ -33,4 +41,23 @@ pub proof fn dot_le(small: [Int], large: [Int], weights: [Int]) {
   require small.size == weights.size, large.size == weights.size
   require every i in 0..weights.size { small[i] <= large[i] and weights[i] >= 0 }
   claim dot(small, weights) <= dot(large, weights)
+}
+
+pub proof fn dot_unit(a: [Int], b: [Int], index: Int) {
+  require a.size == b.size, 0 <= index < a.size, is_unit(a, index)
+  claim dot(a, b) == b[index]
+
+  sum_differs_at(range_list(0, a.size), index, i => a[i] * b[i], _ => 0)
+}
+
+// If c is x * a + y * b, then so are their products with any row.
+pub proof fn dot_linear(row: [Int], a: [Int], b: [Int], c: [Int], x: Int, y: Int) {
+  require a.size == row.size, b.size == row.size, c.size == row.size
+  require every i in 0..row.size { c[i] == x * a[i] + y * b[i] }
+  claim dot(row, c) == x * dot(row, a) + y * dot(row, b)
+
+  spec all = range_list(0, row.size)
+  sum_scaled(all, x, i => row[i] * a[i], i => x * (row[i] * a[i]))
+  sum_scaled(all, y, i => row[i] * b[i], i => y * (row[i] * b[i]))
+  sum_same(all, i => row[i] * c[i], i => x * (row[i] * a[i]) + y * (row[i] * b[i]))
 }
