@@ -55,7 +55,6 @@ pub fn Basis.new(count: Size) -> Basis {
   rows = List.filled_by(count, index => unit(count, index))
   columns = rows.map(row => row.map(entry => Integer.from_int(entry)))
   prove every m in 0..count { is_unit(rows[m], m) and is_unit(values(columns[m]), m) }
-  proof identity_is_inverse(rows, columns)
   prove every counts: List<Int> {
     if counts.size == count { recovers(rows, columns, counts) }
   } by {
@@ -82,7 +81,6 @@ pub fn Basis.exchange(edit self, at: Size, row: [Int]) -> Bool {
   })
 
   @rows[at] = copy row
-  prove is_exchange(old @rows, old @columns, @rows, @columns, at, sign)
   proof exchange_keeps_inverse(old @rows, old @columns, @rows, @columns, at, sign)
   prove every counts: List<Int> {
     if counts.size == @rows.size { recovers(@rows, @columns, counts) }

@@ -43,6 +43,7 @@ fn Corner.moved(self, carriers: Carriers, side: Size, coefficient: Int) -> Corne
   claim result.is_measured(carriers)
   claim result.coefficients == @coefficients.with_item_at(side, coefficient)
 
+  // Each sum changes by just the one term.
   proof dot_with_item(@coefficients, carriers.lanes, side, coefficient)
   proof dot_with_item(@coefficients, values(carriers.delays), side, coefficient)
   step = coefficient - @coefficients[side]
@@ -173,6 +174,8 @@ fn search(
   proof variance_of_half(
     carriers, low.coefficients, high.coefficients, upper_low.coefficients, high.coefficients, side,
   )
+
+  // The two halves make up the box.
   prove every other: List<Int> {
     is_in_box(other, low.coefficients, high.coefficients)
       == (is_in_box(other, low.coefficients, lower_high.coefficients)

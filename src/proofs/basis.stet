@@ -6,19 +6,6 @@ spec fn is_identity(rows: [List<Int>], columns: [List<Integer>]) -> Bool {
     and every m in 0..rows.size { is_unit(rows[m], m) and is_unit(values(columns[m]), m) }
 }
 
-proof fn identity_is_inverse(rows: [List<Int>], columns: [List<Integer>]) {
-  require is_identity(rows, columns)
-  claim is_inverse(rows, columns)
-
-  prove every m, row in rows {
-    every n, column in columns {
-      dot(row, values(column)) == if m == n { 1 } else { 0 }
-    }
-  } by {
-    dot_unit(row, values(column), m)
-  }
-}
-
 proof fn identity_recovers(rows: [List<Int>], columns: [List<Integer>], counts: [Int]) {
   require is_identity(rows, columns), counts.size == rows.size
   claim recovers(rows, columns, counts)
@@ -109,12 +96,6 @@ proof fn count_from_members(
   require recovers(rows, columns, counts), row.size == rows.size
   claim dot(row, counts)
     == range_list(0, rows.size).sum(m => dot(rows[m], counts) * dot(row, values(columns[m])))
-
-  prove every i in 0..rows.size {
-    partly_recovered(rows, columns, counts, rows.size)[i] == recovered(rows, columns, counts, i)
-  }
-
-  prove partly_recovered(rows, columns, counts, rows.size) == counts
 
   count_from_first_members(rows, columns, counts, row, rows.size)
 }
