@@ -114,10 +114,12 @@ fn measure_cells(figures: Figures) -> List<Text> {
   ]
 }
 
-// A number too small for its decimal places gets an exponent, so that only zero reads as zero.
+// A number too small for its decimal places gets an exponent, so that only zero reads as zero. So
+// does a huge one, whose last digits a float wouldn't have right.
 fn number_text(number: F64, places: Int) -> Text {
   if number == 0.0 { return "0" }
   if number.abs() * F64(10).powi(places) < 10.0 { return printf.format_double(number, 'e', 1) }
+  if number.abs() >= 1e9 { return printf.format_double(number, 'e', 4) }
   number.to_fixed(places)
 }
 
