@@ -5,7 +5,7 @@ import ./figures { Metres, Uncertainty }
 import ./recommend { recommend }
 import ./report
 import ./signal { Signal }
-import ./tradeoffs { Limit, best_tradeoffs }
+import ./tradeoffs { Limit, best_tradeoffs, may_be_slow }
 
 // Finds whole-number combinations of navigation signals that lengthen the wavelength or cancel
 // atmospheric delay. Each SIGNAL is MHZ:NOISE, with the noise in cycles (1575.42:0.01) or in
@@ -36,6 +36,10 @@ fn main() -> u8 {
     }
 
     signals.push(signal)
+  }
+
+  if may_be_slow(signals.size, options.limit) {
+    io.print_error("carriers: this search may take very long; a lower --limit is much quicker")
   }
 
   io.write_stdout(analyse(Carriers(signals), options)) catch e {

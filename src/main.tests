@@ -130,3 +130,12 @@ test "a bad signal is named, and nothing else is printed" with scenarios {
     }
   })
 }
+
+test "a large search is announced, and still done" with scenarios {
+  with_tool(() => {
+    result = run_command("1575.42:2mm 1227.60:2mm -l 1000000000")
+    expect result.exit_code == 0 and result.stdout.contains("0  delay-free")
+    expect result.stderr
+      == "carriers: this search may take very long; a lower --limit is much quicker\n"
+  })
+}

@@ -106,6 +106,15 @@ pub fn best_tradeoffs(carriers: Carriers, limit: Limit) -> List<Combination> {
   found
 }
 
+// The search has to look along the plane where the frequency is zero, so at worst its work grows as
+// that plane does. Below this size it took a few seconds at most.
+pub fn may_be_slow(signal_count: Size, limit: Limit) -> Bool {
+  require signal_count > 0
+
+  plane = (2 * limit + 1).checked_pow(signal_count - 1) else return true
+  plane > 5_000_000
+}
+
 fn is_listed_before(a: Combination, b: Combination) -> Bool {
   if a.cost.lane != b.cost.lane { return a.cost.lane < b.cost.lane }
   noise_order = a.cost.variance.compare(b.cost.variance)

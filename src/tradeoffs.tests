@@ -67,3 +67,8 @@ test "a delay-free combination appears as soon as the limit allows it" {
 test "combinations that tie are all listed" {
   expect listed(carriers_of("1200:0.01 1200:0.01"), 2) == [[1, 0], [0, 1]]
 }
+
+test "only a large search counts as slow" {
+  expect not may_be_slow(5, 20) and not may_be_slow(1, 1_000_000_000)
+  expect may_be_slow(5, 50) and may_be_slow(40, 1_000_000_000)
+}
