@@ -1,0 +1,44 @@
+#!/bin/sh
+# Runs the built program, $PROGRAM, on large inputs, and checks its exit codes.
+set -eu
+
+expect_line() {
+  tr -s ' ' < out | grep -qE -- "$1" || { echo "expected '$1' in:"; cat out; exit 1; }
+}
+
+expect_exit() {
+  expected=$1
+  shift
+  code=0
+  "$PROGRAM" "$@" > out 2> err || code=$?
+  [ "$code" = "$expected" ] || { echo "$*: exit code $code, not $expected: $(cat err)"; exit 1; }
+}
+
+# With the largest limit, GPS has a delay-free combination of the longest possible wavelength.
+expect_exit 0 1575.42:0.01 1227.60:0.01 1176.45:0.01 --limit 1000000000
+expect_line '^ 0 24 -23 0.1247 .* delay-free$'
+expect_line ' 29.3052 .* 0 0 delay-free$'
+
+# Galileo's five signals.
+expect_exit 0 1575.42:2mm 1176.45:2mm 1207.14:2mm 1278.75:2mm 1191.795:1mm --limit 30
+expect_line '^ 0 2 -3 1 0 29.3052 '
+expect_line '^ N5 = '
+
+# These frequencies share no factor, so their exact delays need far more than 128 bits.
+expect_exit 0 1575.420001:2mm 1176.450007:2mm 1207.140013:2mm 1268.520029:2mm 1191.795101:2mm \
+  1561.098011:2mm --limit 5
+expect_line '^No combination within this limit is delay-free'
+
+# The ends of every range.
+expect_exit 0 9e12:9e9 0.000001:0.000001mm --limit 1000 --range-error 1e308 --delay-error 1e308
+expect_line '^ N2 = '
+
+expect_exit 2 1575.42
+expect_exit 0 --help
+expect_line '^usage: carriers'
+
+if [ -w /dev/full ]; then
+  code=0
+  "$PROGRAM" 1575.42:2mm > /dev/full 2> err || code=$?
+  [ "$code" = 3 ] || { echo "lost output: exit code $code, not 3"; exit 1; }
+fi
