@@ -1,3 +1,88 @@
 # carriers
 
-Finds whole-number combinations of navigation signals that lengthen the wavelength or cancel atmospheric delay. SPEC.md has the brief, and NOTES.md the rules.
+Finds whole-number combinations of navigation signals that lengthen the wavelength or cancel the delay that goes as 1/f², and shows what each costs in noise. It lists the best tradeoffs, and recommends a set from which the original cycle counts can be recovered.
+
+## Running it
+Build it with `stet release -o out/carriers`. Give each signal as `MHZ:NOISE`, with the noise as a standard deviation in cycles (`1575.42:0.01`) or in millimetres (`1575.42:2mm`). For GPS L1, L2 and L5:
+
+    $ out/carriers 1575.42:0.01 1227.60:0.01 1176.45:0.01 --limit 24
+    Signals (delays are for each metre that N1 is delayed)
+          frequency  wavelength   noise  noise     delay   delay
+                MHz           m  cycles     mm  cycles/m     m/m
+      N1    1575.42      0.1903  0.0100   1.90    5.2550  1.0000
+      N2     1227.6      0.2442  0.0100   2.44    6.7440  1.6469
+      N3    1176.45      0.2548  0.0100   2.55    7.0372  1.7933
+
+    Best tradeoffs with coefficients from -24 to 24
+      N1  N2   N3  wavelength   noise    noise     delay      delay
+                            m  cycles       mm  cycles/m        m/m
+      -6   1    7     29.3052  0.0927  2717.65   24.4740   717.2159
+       4  -8    3     29.3052  0.0943  2764.65  -11.8200  -346.3884
+      -1   8   -7     29.3052  0.1068  3128.94   -0.5636   -16.5159
+       3   0   -4     14.6526  0.0500   732.63  -12.3836  -181.4522
+      -3   1    3      9.7684  0.0436   425.80   12.0904   118.1039
+       1  -7    6      7.3263  0.0927   679.41    0.2704     1.9808
+       0   1   -1      5.8610  0.0141    82.89   -0.2932    -1.7186
+       1  -6    5      3.2561  0.0787   256.39   -0.0228    -0.0744
+       0   0    1      0.2548  0.0100     2.55    7.0372     1.7933
+       0   1    0      0.2442  0.0100     2.44    6.7440     1.6469
+       1   0    0      0.1903  0.0100     1.90    5.2550     1.0000
+       0  24  -23      0.1247  0.3324    41.45         0          0  delay-free
+       4  -1   -2      0.1102  0.0458     5.05    0.2018     0.0222
+       4   0   -3      0.1081  0.0500     5.41   -0.0914    -0.0099
+      12  -1   -8      0.0363  0.1446     5.24    0.0190    6.9e-04
+      13  -7   -3      0.0359  0.1507     5.40   -0.0038   -1.4e-04
+
+    Recommended set, for a range known to 0.5 m and a delay known to 0.1 m
+          N1  N2  N3  wavelength   noise    noise     delay      delay   error
+                               m  cycles       mm  cycles/m        m/m  cycles
+      C1   0   1  -1      5.8610  0.0141    82.89   -0.2932    -1.7186  0.0913
+      C2   1  -7   6      7.3263  0.0927   679.41    0.2704     1.9808  0.1183
+      C3   4  -8   3     29.3052  0.0943  2764.65  -11.8200  -346.3884  1.1859
+
+    Original cycle counts
+      N1 = 27*C1 + 5*C2 - C3
+      N2 = 21*C1 + 4*C2 - C3
+      N3 = 20*C1 + 4*C2 - C3
+
+| Option | Default | Meaning |
+|-|-|-|
+| `-l`, `--limit N` | 10 | Coefficients run from -N to N |
+| `--range-error METRES` | 0.5 | How well the range is known. It only affects the set |
+| `--delay-error METRES` | 0.1 | How well the first signal's delay is known. It only affects the set |
+
+It exits with 2 for a mistake on the command line, and with 3 if it can't write its output.
+
+## Reading the output
+For coefficients k, frequencies f and noise σ in cycles, with phases combined in cycles:
+
+| Column | Value |
+|-|-|
+| wavelength | c / Σ k·f |
+| noise, cycles | √Σ (k·σ)², which times the wavelength is the noise in mm |
+| delay, cycles/m | (f₁² / c) Σ k/f, which times the wavelength is the delay in m/m |
+| error, cycles | The noise, the range error and the delay error, in cycles, added in squares |
+
+One combination *beats* another if its wavelength is no shorter, its noise and the size of its delay in cycles are no larger, and it's better in at least one. So L1 - L2 isn't listed above: L2 - L5 beats it. Combinations whose frequencies add up to zero have no wavelength, and take no part.
+
+The set is in order of error. A count can only be rounded safely if its error is well under half a cycle, so C3 above needs a better delay figure first. If no tradeoff can replace an original signal in the set, the signal stays, marked `beaten, but completes the set`.
+
+## Speed
+With real signals, three take under a second at any limit, and so do four at a limit of 100 or five at 20. Five at 100 take about a minute. Each further signal multiplies the time, and frequencies that share no common factor are slower too. The command warns before a search that may be long.
+
+## What's proved
+For any signals and any limit, with exact arithmetic:
+- A listed combination counts as delay-free just when Σ k/f is exactly zero.
+- No listed combination is beaten by another within the limit, whether noise and delay are compared in cycles or in metres.
+- Every combination within the limit that has a wavelength is listed, or is beaten by one that is. Every listed one is within the limit and has a wavelength.
+- The recommended set has one member for each signal, and each is a listed combination or an original signal. Combining any cycle counts and applying the set's whole-number inverse gives those counts back.
+
+The proofs are about the values that the program computes, on runs that finish.
+
+## What's only tested
+- Reading the command line, and converting noise from millimetres to cycles.
+- The printed text: the figures, which are rounded floats, the order of the rows, the notes beside them and the formulas. One test reads the printed set and formulas back, and checks that they undo each other.
+- That the set is a good one. It's picked by a heuristic, and may not be the best.
+- That the search finishes, and how fast.
+
+NOTES.md has the choices that were made where the spec is silent.
