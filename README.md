@@ -68,7 +68,7 @@ One combination *beats* another if its wavelength is no shorter, its noise and t
 The set is in order of error. A count can only be rounded safely if its error is well under half a cycle, so C3 above needs a better delay figure first. If no tradeoff can replace an original signal in the set, the signal stays, marked `beaten, but completes the set`.
 
 ## Speed
-With real signals, three take under a second at any limit, and so do four at a limit of 100 or five at 20. Five at 100 take about a minute. Each further signal multiplies the time, and frequencies that share no common factor are slower too. The command warns before a search that may be long.
+With real signals, three at a limit of 1,000, four at 100 or five at 20 take a second or two at most. Five at 100 take about a minute. The time climbs steeply with the limit and with each further signal, and is worse for frequencies that share no large factor. The command warns before a search that may be long.
 
 ## What's proved
 For any signals and any limit, with exact arithmetic:
