@@ -1,17 +1,8 @@
+import ./model { Entries, Few, affordable_limit, all_coefficients, candidates, unbeaten }
 import ./samples { SmallLimit, SmallSignal, SmallSignals, carriers_of, gps, small_carriers }
 
 // The model tries every combination against every other, with arithmetic of its own.
 data Plain { coefficients: List<Int>, hertz: Int, variance: Int, delay: Int }
-
-fn all_coefficients(count: Size, limit: Int) -> List<List<Int>> {
-  if count == 0 { return [[]] }
-  var all = List<List<Int>>()
-  for start in all_coefficients(count - 1, limit) {
-    for last in -limit..=limit { all.push(start + [last]) }
-  }
-
-  all
-}
 
 fn plain_measures(signals: [SmallSignal], coefficients: [Int]) -> Plain {
   var hertz = 0, variance = 0, delay = 0
@@ -46,6 +37,17 @@ test "the search agrees with trying everything" (signals: SmallSignals, limit: S
     == plain_tradeoffs(signals, limit).map(plain => (copy plain.coefficients, plain.delay == 0))
 }
 
+test "the search agrees with the model on real frequencies and mixed units" (
+  entries: Entries,
+  reach: Few,
+) {
+  limit = affordable_limit(entries, reach)
+  found = best_tradeoffs(carriers_of(entries.map(entry => entry.typed()).join(" ")), limit)
+  expected = unbeaten(candidates(entries, limit))
+  expect found.map(each => (copy each.coefficients, each.is_delay_free()))
+    == expected.map(each => (copy each.coefficients, each.is_delay_free()))
+}
+
 fn listed(carriers: Carriers, limit: Limit) -> List<List<Int>> {
   best_tradeoffs(carriers, limit).map(each => copy each.coefficients)
 }
@@ -66,6 +68,13 @@ test "a delay-free combination appears as soon as the limit allows it" {
 
 test "combinations that tie are all listed" {
   expect listed(carriers_of("1200:0.01 1200:0.01"), 2) == [[1, 0], [0, 1]]
+}
+
+test "noise in millimetres ties with the same noise in cycles, and the last digit breaks the tie" {
+  // Half a metre is a cycle at this frequency.
+  expect listed(carriers_of("599.584916:5mm 599.584916:0.01"), 2) == [[1, 0], [0, 1]]
+  expect listed(carriers_of("599.584916:5mm 599.584916:0.010000001"), 2) == [[1, 0]]
+  expect listed(carriers_of("599.584916:5.000001mm 599.584916:0.01"), 2) == [[0, 1]]
 }
 
 test "only a large search counts as slow" {
