@@ -1,5 +1,7 @@
 // These tests run the real main on a simulated machine.
 import server/scenarios { CommandResult, run_command }
+import ./model { Entries, Entry, Few, affordable_limit }
+import ./printed { check_report }
 import ./samples { SmallLimit, SmallSignals }
 
 fn with_tool(scene: fn()) { scenarios.run(main, autostart: false, scene) }
@@ -36,6 +38,27 @@ test "the report for two signals" with scenarios {
   })
 }
 
+fn run_and_check(entries: [Entry], limit: Int) {
+  result = run_command("{entries.map(entry => entry.typed()).join(" ")} --limit {limit}")
+  expect result.exit_code == 0 and result.stderr == ""
+  check_report(result.stdout, entries, limit)
+}
+
+test "the printed report agrees with the model" (entries: Entries, reach: Few) with scenarios {
+  with_tool(() => run_and_check(entries, affordable_limit(entries, reach)))
+}
+
+test "so does the report for GPS, with noise in both units" with scenarios {
+  l1 = Entry { frequency: :real(:l1), level: :nanometres(2_000_000) }
+  l2 = Entry { frequency: :real(:l2), level: :centicycles(1) }
+  l5 = Entry { frequency: :real(:l5), level: :nanometres(1_500_000) }
+  with_tool(() => {
+    run_and_check([l1, l2, l5], 10)
+    run_and_check([l2, l5], 23)
+    run_and_check([l2, l5], 24)
+  })
+}
+
 // The lines of the output that end with `note`, with one space between their words.
 fn lines_noted(arguments: Str, note: Str) -> List<Text> {
   lines = run_command(arguments).stdout.lines().map(line => line.words().list().join(" "))
@@ -51,6 +74,21 @@ test "only an exact cancellation is called delay-free, or printed as 0" with sce
     expect lines_noted("1575.420001:2mm 1227.60:2mm -l 77", "delay-free") == []
     expect lines_noted("1575.420001:2mm 1227.60:2mm -l 77", "e-09")
       == ["77 -60 0.0063 0.9468 5.96 -2.6e-07 -1.6e-09"]
+  })
+}
+
+test "the report says that nothing is delay-free only until the limit allows it" with scenarios {
+  with_tool(() => {
+    expect lines_noted("1575.42:2mm 1227.60:2mm -l 76", "is delay-free.")
+      == ["No combination within this limit is delay-free."]
+    expect lines_noted("1575.42:2mm 1227.60:2mm -l 77", "is delay-free.") == []
+  })
+}
+
+test "a combination with no wavelength doesn't count as a delay-free one" with scenarios {
+  with_tool(() => {
+    // N1 - N2 cancels the delay, but the distance too.
+    expect lines_noted("1200:0.01 1200:0.02", "is delay-free.").size == 1
   })
 }
 

@@ -149,3 +149,18 @@ pub fn unbeaten(all: [Exact]) -> List<Exact> {
 
   best
 }
+
+pub fn alone(count: Size, index: Size) -> List<Int> {
+  List.filled_by(count, i => if i == index { 1 } else { 0 })
+}
+
+pub fn Exact.wavelength(self) -> F64 {
+  Fraction { above: Integer.from_int(light), below: @hertz }.float()
+}
+
+pub fn Exact.noise_cycles(self) -> F64 { @variance.float().sqrt() }
+
+// The cycles of delay for each metre that the first signal is delayed.
+pub fn Exact.delay_cycles(self, first: Entry) -> F64 {
+  @delay.times(fraction(first.hertz(), light)).times(fraction(first.hertz(), 1)).float()
+}
