@@ -1,7 +1,7 @@
 // These tests run the real main on a simulated machine.
 import server/scenarios { CommandResult, run_command }
-import ./model { Entries, Entry, Few, affordable_limit }
-import ./printed { check_report }
+import ./model { Entries, Entry, Few, Unknowns, affordable_limit }
+import ./printed { check_report, evaluate, number }
 import ./samples { SmallLimit, SmallSignals }
 
 fn with_tool(scene: fn()) { scenarios.run(main, autostart: false, scene) }
@@ -38,14 +38,24 @@ test "the report for two signals" with scenarios {
   })
 }
 
-fn run_and_check(entries: [Entry], limit: Int) {
-  result = run_command("{entries.map(entry => entry.typed()).join(" ")} --limit {limit}")
+const usual = Unknowns { range: 0.5, delay: 0.1 }
+
+fn run_and_check(entries: [Entry], limit: Int, unknowns: Unknowns = usual) {
+  options = "--limit {limit} --range-error {unknowns.range} --delay-error {unknowns.delay}"
+  result = run_command("{entries.map(entry => entry.typed()).join(" ")} {options}")
   expect result.exit_code == 0 and result.stderr == ""
-  check_report(result.stdout, entries, limit)
+  check_report(result.stdout, entries, limit, unknowns)
 }
 
-test "the printed report agrees with the model" (entries: Entries, reach: Few) with scenarios {
-  with_tool(() => run_and_check(entries, affordable_limit(entries, reach)))
+test "the printed report agrees with the model" (
+  entries: Entries,
+  reach: Few,
+  range: Few,
+  delay: Few,
+) with scenarios {
+  metres = [0.0, 0.01, 0.5, 20.0]
+  unknowns = Unknowns { range: metres[range - 1], delay: metres[delay - 1] }
+  with_tool(() => run_and_check(entries, affordable_limit(entries, reach), unknowns))
 }
 
 test "so does the report for GPS, with noise in both units" with scenarios {
@@ -56,6 +66,9 @@ test "so does the report for GPS, with noise in both units" with scenarios {
     run_and_check([l1, l2, l5], 10)
     run_and_check([l2, l5], 23)
     run_and_check([l2, l5], 24)
+
+    // This puts the delay-free combination in the set.
+    run_and_check([l2, l5], 24, Unknowns { range: 0.0, delay: 20.0 })
   })
 }
 
@@ -105,21 +118,6 @@ test "the options for what's known change the set" with scenarios {
     expect output.contains("a range known to 0 m and a delay known to 0 m")
     expect output.ends_with("N1 = C1\n  N2 = C2\n")
   })
-}
-
-fn number(text: Str) -> Int { text.to_int() else panic("expected a number") }
-
-// Works out a printed sum, such as "-C1 + 4*C3".
-fn evaluate(sum: Str, members: Map<Text, Int>) -> Int {
-  var total = 0
-  for term in sum.replace("- ", "-").replace("+ ", "").words() {
-    sign = if term.starts_with("-") { -1 } else { 1 }
-    (first, second) = term.trim_prefix("-").cut('*')
-    total += sign
-      * if second is some(name) { number(first) * members[name] } else { members[first] }
-  }
-
-  total
 }
 
 test "the printed formulas undo the printed set" (

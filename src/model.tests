@@ -164,3 +164,23 @@ pub fn Exact.noise_cycles(self) -> F64 { @variance.float().sqrt() }
 pub fn Exact.delay_cycles(self, first: Entry) -> F64 {
   @delay.times(fraction(first.hertz(), light)).times(fraction(first.hertz(), 1)).float()
 }
+
+// What's unknown, in metres.
+pub data Unknowns { range: F64, delay: F64 }
+
+pub fn Exact.error(self, first: Entry, unknowns: Unknowns) -> F64 {
+  parts = [@noise_cycles(), unknowns.range / @wavelength(), unknowns.delay * @delay_cycles(first)]
+  parts.sum(part => part * part).sqrt()
+}
+
+// A set converts back to whole counts just when this is 1 or -1.
+pub fn determinant(rows: [List<Int>]) -> Int {
+  if rows.is_empty() { return 1 }
+  var total = 0
+  for column, entry in rows[0] {
+    minor = determinant(rows[1..].map(row => row[..column] + row[column + 1..]))
+    total += if column % 2 == 0 { entry * minor } else { -entry * minor }
+  }
+
+  total
+}

@@ -1,5 +1,5 @@
 // Reads the printed report back, and compares it with the model.
-import ./model { Entry, Exact, alone, candidates, exact, unbeaten }
+import ./model { Entry, Exact, Unknowns, alone, candidates, determinant, exact, unbeaten }
 
 const no_delay_free_line = "No combination within this limit is delay-free."
 
@@ -52,9 +52,89 @@ fn check_tradeoffs(lines: [Str], entries: [Entry], limit: Int, all: [Exact]) {
     == if all.any(candidate => candidate.is_delay_free()) { "" } else { no_delay_free_line }
 }
 
-pub fn check_report(report: Str, entries: [Entry], limit: Int) {
+pub fn number(text: Str) -> Int { text.to_int() else panic("expected a number") }
+
+// Works out a printed sum, such as "-C1 + 4*C3".
+pub fn evaluate(sum: Str, members: Map<Text, Int>) -> Int {
+  var total = 0
+  for term in sum.replace("- ", "-").replace("+ ", "").words() {
+    sign = if term.starts_with("-") { -1 } else { 1 }
+    (first, second) = term.trim_prefix("-").cut('*')
+    total += sign
+      * if second is some(name) { number(first) * members[name] } else { members[first] }
+  }
+
+  total
+}
+
+// Returns the set's members, in their printed order.
+fn check_set(lines: [Str], entries: [Entry], unknowns: Unknowns, all: [Exact]) -> List<Exact> {
+  expect lines[0].ends_with("known to {unknowns.range} m and a delay known to {unknowns.delay} m")
+  expect lines.size == 3 + entries.size
+  var members = List<Exact>()
+  for place, line in lines[3..] {
+    words = line.words().list()
+    expect words[0] == "C{place + 1}"
+    member = exact(entries, words[1..=entries.size].map(word => number(word)))
+    expect all.has(member)  // It's within the limit, and has a wavelength.
+    cells = words[entries.size + 1..]
+    check_figures(cells, entries, member)
+    expect shows(cells[5], member.error(entries[0], unknowns), 4)
+    if is_beaten(member, all) {
+      expect cells[6..].join(" ") == "beaten, but completes the set"
+      expect member.coefficients.sum(k => k.abs()) == 1  // It's an original signal.
+    } else {
+      expect cells[6..].join(" ") == if member.is_delay_free() { "delay-free" } else { "" }
+    }
+
+    members.push(member)
+  }
+
+  members
+}
+
+fn is_beaten(member: Exact, all: [Exact]) -> Bool { all.any(rival => rival.beats(member)) }
+
+// The set is in order of error, and no tradeoff that's better than a member could take its place.
+fn check_choice(members: [Exact], first: Entry, unknowns: Unknowns, all: [Exact]) {
+  // The program rounds differently, so errors that agree to 14 digits count as a tie.
+  errors = members.map(member => member.error(first, unknowns) * (1.0 - 1e-14))
+  for place in 1..members.size {
+    expect errors[place - 1] <= members[place].error(first, unknowns)
+  }
+
+  best = unbeaten(all)
+  for place, member in members {
+    for newcomer in best {
+      var rows = members.map(each => copy each.coefficients)
+      rows[place] = copy newcomer.coefficients
+      if determinant(rows).abs() == 1 {
+        expect not is_beaten(member, all) and errors[place] <= newcomer.error(first, unknowns)
+      }
+    }
+  }
+}
+
+// The formulas are sums, so if they give back one cycle of each signal, they give back any counts.
+fn check_formulas(lines: [Str], members: [Exact]) {
+  expect lines.size == 1 + members.size
+  for cycled in 0..members.size {
+    var counts = Map<Text, Int>()
+    for place, member in members { counts["C{place + 1}"] = member.coefficients[cycled] }
+    for index, line in lines[1..] {
+      sum = line.strip_prefix("  N{index + 1} = ") else panic("expected a formula")
+      expect evaluate(sum, counts) == if index == cycled { 1 } else { 0 }
+    }
+  }
+}
+
+pub fn check_report(report: Str, entries: [Entry], limit: Int, unknowns: Unknowns) {
   sections = report.split_text("\n\n").map(section => section.lines())
   expect sections.size == 4
+  all = candidates(entries, limit)
   check_signals(sections[0], entries)
-  check_tradeoffs(sections[1], entries, limit, candidates(entries, limit))
+  check_tradeoffs(sections[1], entries, limit, all)
+  members = check_set(sections[2], entries, unknowns, all)
+  check_choice(members, entries[0], unknowns, all)
+  check_formulas(sections[3], members)
 }

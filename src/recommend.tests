@@ -1,3 +1,4 @@
+import ./model { determinant }
 import ./samples { SmallLimit, SmallSignals, carriers_of, gps, small_carriers }
 import ./tradeoffs { Limit, best_tradeoffs }
 
@@ -5,17 +6,6 @@ const usual = Uncertainty { range: 0.5, first_delay: 0.1 }
 
 fn recommended(carriers: Carriers, limit: Limit, uncertainty: Uncertainty) -> List<List<Int>> {
   recommend(carriers, best_tradeoffs(carriers, limit), uncertainty).rows.sorted()
-}
-
-fn determinant(rows: [List<Int>]) -> Int {
-  if rows.is_empty() { return 1 }
-  var total = 0
-  for column, entry in rows[0] {
-    minor = determinant(rows[1..].map(row => row[..column] + row[column + 1..]))
-    total += if column % 2 == 0 { entry * minor } else { -entry * minor }
-  }
-
-  total
 }
 
 test "a set has a determinant of 1 or -1, and holds only tradeoffs and original signals" (
