@@ -50,6 +50,10 @@ fn main() -> u8 {
 }
 
 fn analyse(carriers: Carriers, options: Options) -> Text {
+  // The signals that are analysed are exactly those that were entered, in their order.
+  proved require carriers.signals.size == options.signals.size
+  proved require every i, signal in carriers.signals { signal.is_written_as(options.signals[i]) }
+
   tradeoffs = best_tradeoffs(carriers, options.limit)
   uncertainty = Uncertainty { range: options.range_error, first_delay: options.delay_error }
   basis = recommend(carriers, tradeoffs, uncertainty)

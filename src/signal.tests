@@ -29,3 +29,18 @@ test "at a wavelength of one metre, 10 mm is a hundredth of a cycle" {
   expect Signal.parse("299.792458:10mm").scaled_noise()
     == Signal.parse("299.792458:0.01").scaled_noise()
 }
+
+test "a digit beyond the last place is refused unless it's 0" (count: Positive) {
+  digit = each(0, 1, 5, 9)
+  six = decimal.text(count, 6)
+  nine = decimal.text(count, 9)
+  text = each("{six}{digit}:{nine}", "{six}:{nine}{digit}", "{six}:{six}{digit}mm")
+  if digit == 0 {
+    signal = Signal.parse(text)
+    expect signal.hertz == count
+    expect signal.noise
+      == if text.ends_with("mm") { :nanometres(count) } else { :nanocycles(count) }
+  } else {
+    expect Signal.parse(text) fails _
+  }
+}
