@@ -5,10 +5,13 @@ import unicode { Align }
 import ./basis { Basis }
 import ./combination { Carriers, Combination }
 import ./figures { Figures, Uncertainty }
+import ./tradeoffs { is_allowed, is_best_list }
 import ./vector { unit }
 
 const measure_titles: List<Text> = ["wavelength", "noise", "noise", "delay", "delay"]
 const measure_units: List<Text> = ["m", "cycles", "mm", "cycles/m", "m/m"]
+const delay_free_note = "delay-free"
+const no_delay_free_line = "No combination within this limit is delay-free.\n"
 
 pub fn signals_section(carriers: Carriers) -> Text {
   var rows: List<List<Text>> = [["", "frequency"] + measure_titles, ["", "MHz"] + measure_units]
@@ -21,18 +24,62 @@ pub fn signals_section(carriers: Carriers) -> Text {
 }
 
 pub fn tradeoffs_section(carriers: Carriers, limit: Int, tradeoffs: [Combination]) -> Text {
+  proved require is_best_list(carriers, limit, tradeoffs)
+
+  "Best tradeoffs with coefficients from -{limit} to {limit}\n"
+    + table_text(tradeoff_rows(carriers, tradeoffs))
+    + delay_remark(carriers, limit, tradeoffs)
+}
+
+// The cells have the coefficients, then the figures, and then the note if the delay cancels.
+spec fn describes(cells: [Text], carriers: Carriers, coefficients: [Int]) -> Bool {
+  notes_at = coefficients.size + measure_titles.size
+  spells(cells, coefficients)
+    and if carriers.measures(coefficients).delay == 0 {
+      cells.size == notes_at + 1 and cells[notes_at] == delay_free_note
+    } else {
+      cells.size == notes_at
+    }
+}
+
+spec fn spells(cells: [Text], coefficients: [Int]) -> Bool {
+  cells.size >= coefficients.size
+    and every i, coefficient in coefficients { cells[i] == signed_decimal(coefficient) }
+}
+
+// Two rows of titles, and then a row for each tradeoff.
+fn tradeoff_rows(carriers: Carriers, tradeoffs: [Combination]) -> List<List<Text>> {
+  proved require every tradeoff in tradeoffs {
+    tradeoff.cost.value() == carriers.measures(tradeoff.coefficients)
+  }
+
+  claim result.size == 2 + tradeoffs.size
+  claim every i, tradeoff in tradeoffs { describes(result[2 + i], carriers, tradeoff.coefficients) }
+
   names = signal_names(carriers)
   var rows: List<List<Text>> = [names + measure_titles, names.map(_ => Text()) + measure_units]
-  for tradeoff in tradeoffs {
-    rows.push(combination_cells(carriers, tradeoff) + notes(tradeoff))
+  for tradeoff in tradeoffs { rows.push(tradeoff_cells(carriers, tradeoff)) }
+  rows
+}
+
+fn tradeoff_cells(carriers: Carriers, tradeoff: Combination) -> List<Text> {
+  proved require tradeoff.cost.value() == carriers.measures(tradeoff.coefficients)
+  claim describes(result, carriers, tradeoff.coefficients)
+
+  combination_cells(carriers, tradeoff) + notes(tradeoff)
+}
+
+// The remark is about every combination within the limit, but it's enough to look at the list. Only
+// a delay-free combination can beat one that's delay-free.
+fn delay_remark(carriers: Carriers, limit: Int, tradeoffs: [Combination]) -> Text {
+  proved require is_best_list(carriers, limit, tradeoffs)
+  spec is_possible = any coefficients: List<Int> {
+    is_allowed(carriers, limit, coefficients) and carriers.measures(coefficients).delay == 0
   }
 
-  var text = "Best tradeoffs with coefficients from -{limit} to {limit}\n" + table_text(rows)
-  if not tradeoffs.any(tradeoff => tradeoff.is_delay_free()) {
-    text.add("No combination within this limit is delay-free.\n")
-  }
+  claim result == if is_possible { "" } else { no_delay_free_line }
 
-  text
+  if tradeoffs.any(tradeoff => tradeoff.is_delay_free()) { "" } else { no_delay_free_line }
 }
 
 // Lists the set from the least expected error to the most, and then how to convert back.
@@ -96,12 +143,15 @@ fn signal_names(carriers: Carriers) -> List<Text> {
 fn signal_name(index: Size) -> Text { "N{index + 1}" }
 
 fn combination_cells(carriers: Carriers, combination: Combination) -> List<Text> {
+  claim result.size == combination.coefficients.size + measure_titles.size
+  claim spells(result, combination.coefficients)
+
   combination.coefficients.map(coefficient => "{coefficient}")
     + measure_cells(Figures(carriers, combination.coefficients))
 }
 
 fn notes(combination: Combination) -> List<Text> {
-  if combination.is_delay_free() { ["delay-free"] } else { [] }
+  if combination.is_delay_free() { [delay_free_note] } else { [] }
 }
 
 fn measure_cells(figures: Figures) -> List<Text> {

@@ -27,6 +27,27 @@ pub spec fn accounts_for(carriers: Carriers, list: [Combination], coefficients: 
   }
 }
 
+// Some combination within the limit beats this one.
+pub spec fn is_beaten(carriers: Carriers, limit: Int, coefficients: [Int]) -> Bool {
+  any rival: List<Int> {
+    is_allowed(carriers, limit, rival)
+      and carriers.measures(rival).is_better(carriers.measures(coefficients))
+  }
+}
+
+// Each listed combination is within the limit, has its true cost and is unbeaten, and nothing is
+// missed.
+pub spec fn is_best_list(carriers: Carriers, limit: Int, list: [Combination]) -> Bool {
+  (every listed in list {
+    is_allowed(carriers, limit, listed.coefficients)
+      and listed.cost.value() == carriers.measures(listed.coefficients)
+      and not is_beaten(carriers, limit, listed.coefficients)
+  })
+    and every other: List<Int> {
+      if is_allowed(carriers, limit, other) { accounts_for(carriers, list, other) }
+    }
+}
+
 // The lowest or the highest coefficients in a box. Frequency and delay both rise with each
 // coefficient, so a box's two corners have their extremes.
 data Corner { coefficients: List<Int>, lane: i128, delay: Integer }
@@ -58,32 +79,16 @@ fn Corner.moved(self, carriers: Carriers, side: Size, coefficient: Int) -> Corne
 
 // Returns the best tradeoffs, from the longest wavelength to the shortest.
 pub fn best_tradeoffs(carriers: Carriers, limit: Limit) -> List<Combination> {
-  claim every listed in result {
-    is_allowed(carriers, limit, listed.coefficients)
-      and listed.cost.value() == carriers.measures(listed.coefficients)
-  }
+  claim is_best_list(carriers, limit, result)
 
-  // Nothing that's listed is beaten.
-  claim every rival: List<Int> {
-    if is_allowed(carriers, limit, rival) {
-      every listed in result {
-        not carriers.measures(rival).is_better(carriers.measures(listed.coefficients))
-      }
-    }
-  }
-
-  // Nor is it beaten for someone who reads the noise and the delay in metres.
+  // Nothing that's listed is beaten for someone who reads the noise and the delay in metres,
+  // either.
   claim every rival: List<Int> {
     if is_allowed(carriers, limit, rival) {
       every listed in result {
         not carriers.measures(rival).is_better_in_metres(carriers.measures(listed.coefficients))
       }
     }
-  }
-
-  // Nothing is missed.
-  claim every other: List<Int> {
-    if is_allowed(carriers, limit, other) { accounts_for(carriers, result, other) }
   }
 
   var found = List<Combination>()
