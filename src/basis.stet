@@ -3,7 +3,7 @@
 part proofs/basis
 
 import big { Integer }
-import ./vector { dot, dot_linear, dot_unit, is_unit, unit, values, weighted_sum }
+import ./vector { dot, dot_linear, dot_unit, is_unit, sum_in_order, unit, values, weighted_sum }
 
 pub type Basis {
   pub readonly rows: List<List<Int>>,         // each combination's coefficients
@@ -89,6 +89,32 @@ pub fn Basis.exchange(edit self, at: Size, row: [Int]) -> Bool {
   }
 
   true
+}
+
+// The factors that give one signal's count from the members' counts, with the members in `order`.
+pub fn Basis.formula(self, order: [Int], signal: Size) -> List<Integer> {
+  proved require is_permutation(order, range_list(0, @rows.size)) and signal < @rows.size
+  claim result.size == order.size
+  claim every counts: List<Int> {
+    if counts.size == @rows.size { worked_out(self, order, result, counts) == counts[signal] }
+  }
+
+  factors = order.map(at => copy @columns[at][signal])
+  prove every counts: List<Int> {
+    if counts.size == @rows.size { worked_out(self, order, factors, counts) == counts[signal] }
+  } by {
+    recovers_in_order(self, order, factors, signal, counts)
+  }
+
+  factors
+}
+
+// What a formula comes to, once `counts` have been combined.
+pub spec fn worked_out(basis: Basis, order: [Int], factors: [Integer], counts: [Int]) -> Int {
+  require factors.size == order.size, every at in order { 0 <= at < basis.rows.size }
+
+  range_list(0, order.size)
+    .sum(place => dot(basis.rows[order[place]], counts) * factors[place].value())
 }
 
 fn minus_multiple(column: [Integer], factor: Integer, pivot: [Integer]) -> List<Integer> {

@@ -60,7 +60,7 @@ fn analyse(carriers: Carriers, options: Options) -> Text {
   sections = [
     report.signals_section(carriers),
     report.tradeoffs_section(carriers, options.limit, tradeoffs),
-    report.set_section(carriers, basis, tradeoffs, uncertainty),
+    report.set_section(carriers, basis, proof_only(options.limit), tradeoffs, uncertainty),
   ]
   sections.join("\n")
 }

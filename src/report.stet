@@ -5,12 +5,13 @@ import unicode { Align }
 import ./basis { Basis }
 import ./combination { Carriers, Combination }
 import ./figures { Figures, Uncertainty }
-import ./tradeoffs { is_allowed, is_best_list }
+import ./tradeoffs { is_allowed, is_beaten, is_best_list }
 import ./vector { unit }
 
 const measure_titles: List<Text> = ["wavelength", "noise", "noise", "delay", "delay"]
 const measure_units: List<Text> = ["m", "cycles", "mm", "cycles/m", "m/m"]
 const delay_free_note = "delay-free"
+const beaten_note = "beaten, but completes the set"
 const no_delay_free_line = "No combination within this limit is delay-free.\n"
 
 pub fn signals_section(carriers: Carriers) -> Text {
@@ -86,9 +87,15 @@ fn delay_remark(carriers: Carriers, limit: Int, tradeoffs: [Combination]) -> Tex
 pub fn set_section(
   carriers: Carriers,
   basis: Basis,
+  limit: ProofOnly<Int>,
   tradeoffs: [Combination],
   uncertainty: Uncertainty,
 ) -> Text {
+  proved require is_best_list(carriers, limit, tradeoffs) and basis.rows.size == carriers.count()
+
+  // No member has a coefficient beyond the limit, or lacks a wavelength.
+  proved require every row in basis.rows { is_allowed(carriers, limit, row) }
+
   errors = basis.rows.map(row => Figures(carriers, row).expected_error(uncertainty))
   order = List.filled_by(errors.size, at => at).sorted_by(at => errors[at])
   names = [Text()] + signal_names(carriers)
@@ -100,8 +107,7 @@ pub fn set_section(
     member = carriers.combine(basis.rows[at])
     var row = [member_name(place)] + combination_cells(carriers, member)
     row.push(number_text(errors[at], 4))
-    row.append(notes(member))
-    if not tradeoffs.has(member) { row.push("beaten, but completes the set") }
+    row.append(member_notes(carriers, limit, tradeoffs, member))
     rows.push(row)
   }
 
@@ -109,11 +115,30 @@ pub fn set_section(
   text.add(" and a delay known to {uncertainty.first_delay} m\n{table_text(rows)}")
   text.add("\nOriginal cycle counts\n")
   for index in 0..carriers.count() {
-    factors = order.map(at => copy basis.columns[at][index])
-    text.add("  {signal_name(index)} = {sum_text(factors)}\n")
+    text.add("  {signal_name(index)} = {sum_text(basis.formula(order, index))}\n")
   }
 
   text
+}
+
+fn member_notes(
+  carriers: Carriers,
+  limit: ProofOnly<Int>,
+  tradeoffs: [Combination],
+  member: Combination,
+) -> List<Text> {
+  proved require is_best_list(carriers, limit, tradeoffs)
+  proved require is_allowed(carriers, limit, member.coefficients)
+  proved require member.cost.value() == carriers.measures(member.coefficients)
+  claim result.has(beaten_note) == is_beaten(carriers, limit, member.coefficients)
+  claim result.has(delay_free_note) == (carriers.measures(member.coefficients).delay == 0)
+
+  var cells = notes(member)
+  if not tradeoffs.any(tradeoff => tradeoff.coefficients == member.coefficients) {
+    cells.push(beaten_note)
+  }
+
+  cells
 }
 
 // Writes a sum of the set's members, such as "-C1 + 4*C3".

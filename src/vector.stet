@@ -61,3 +61,14 @@ pub proof fn dot_linear(row: [Int], a: [Int], b: [Int], c: [Int], x: Int, y: Int
   sum_scaled(all, y, i => row[i] * b[i], i => y * (row[i] * b[i]))
   sum_same(all, i => row[i] * c[i], i => x * (row[i] * a[i]) + y * (row[i] * b[i]))
 }
+
+// It doesn't matter in which order a sum's terms are taken.
+pub proof fn sum_in_order(terms: [Int], order: [Int], reordered: [Int]) {
+  require is_permutation(order, range_list(0, terms.size)), reordered.size == order.size
+  require every place, at in order { reordered[place] == (terms.get(at) else 0) }
+  claim reordered.sum() == terms.sum()
+
+  permutation_sum(order, range_list(0, terms.size), at => terms.get(at) else 0)
+  prove reordered == order.map(at => terms.get(at) else 0)
+  prove terms == range_list(0, terms.size).map(at => terms.get(at) else 0)
+}

@@ -172,3 +172,24 @@ proof fn exchange_recovers(
     )
   }
 }
+
+proof fn recovers_in_order(
+  basis: Basis,
+  order: [Int],
+  factors: [Integer],
+  signal: Int,
+  counts: [Int],
+) {
+  require recovers(basis.rows, basis.columns, counts), 0 <= signal < basis.rows.size
+  require is_permutation(order, range_list(0, basis.rows.size)), factors.size == order.size
+  require every place, at in order { factors[place] == basis.columns[at][signal] }
+  claim worked_out(basis, order, factors, counts) == counts[signal]
+
+  spec all = range_list(0, order.size)
+  prove recovered(basis.rows, basis.columns, counts, signal) == counts[signal]
+  sum_in_order(
+    all.map(at => dot(basis.rows[at], counts) * basis.columns[at][signal].value()),
+    order,
+    all.map(place => dot(basis.rows[order[place]], counts) * factors[place].value()),
+  )
+}
