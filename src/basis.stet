@@ -64,12 +64,17 @@ pub fn Basis.new(count: Size) -> Basis {
   Basis { rows, columns }
 }
 
-// Puts a combination in place of one row, if the set would still convert back. That's so when the
-// combination, written in terms of the rows, takes that row exactly once, added or subtracted.
+// The combination, written in terms of the rows, takes this one exactly once, added or subtracted.
+pub spec fn Basis.can_take(self, at: Int, row: [Int]) -> Bool {
+  0 <= at < @columns.size and dot(row, values(@columns[at])) is 1 | -1
+}
+
+// Puts a combination in place of one row, if the set would still convert back.
 pub fn Basis.exchange(edit self, at: Size, row: [Int]) -> Bool {
   require at < @rows.size, row.size == @rows.size
   claim @rows == if result { (old @rows).with_item_at(at, row) } else { old @rows }
-  claim result == (dot(row, values((old @columns)[at])) is 1 | -1)
+  claim result == (old self).can_take(at, row)
+  claim result or identical(self, old self)
 
   some(sign) = weighted_sum(row, @columns[at]).to_int() else return false
   if sign != 1 and sign != -1 { return false }

@@ -7,17 +7,71 @@ import ./vector { is_unit }
 // Starts from the signals themselves, and exchanges a member for a better tradeoff for as long as
 // one fits. Any tradeoff is better than a signal that's beaten.
 pub fn recommend(carriers: Carriers, tradeoffs: [Combination], uncertainty: Uncertainty) -> Basis {
+  proved require every tradeoff in tradeoffs { has_wavelength(carriers, tradeoff.coefficients) }
   claim result.rows.size == carriers.count()
   claim every at, row in result.rows {
     is_unit(row, at) or any tradeoff in tradeoffs { tradeoff.coefficients == row }
   }
 
-  ranked = tradeoffs
-    .map(tradeoff => copy tradeoff.coefficients)
-    .sorted_by(row => Figures(carriers, row).expected_error(uncertainty))
+  // No single exchange helps. If a tradeoff could take a member's place, that member is a tradeoff
+  // too, and its error is no greater.
+  claim every at, row in result.rows {
+    every tradeoff in tradeoffs {
+      if result.can_take(at, tradeoff.coefficients) {
+        (any listed in tradeoffs { listed.coefficients == row })
+          and not (error_of(carriers, tradeoff.coefficients, uncertainty)
+            < error_of(carriers, row, uncertainty))
+      }
+    }
+  }
+
+  claim terminates
+
+  ranked = by_error(carriers, tradeoffs, uncertainty)
   var basis = Basis(carriers.count())
-  while improve(edit basis, ranked) {}
-  basis
+  loop {
+    decreases total_rank(basis.rows, ranked)
+
+    if not improve(edit basis, ranked) { return basis }
+  }
+}
+
+spec fn has_wavelength(carriers: Carriers, row: [Int]) -> Bool {
+  row.size == carriers.count() and carriers.measures(row).lane > 0
+}
+
+fn error_of(carriers: Carriers, row: [Int], uncertainty: Uncertainty) -> F64 {
+  Figures(carriers, row).expected_error(uncertainty)
+}
+
+// The tradeoffs' coefficients, from the least expected error to the most.
+fn by_error(
+  carriers: Carriers,
+  tradeoffs: [Combination],
+  uncertainty: Uncertainty,
+) -> List<List<Int>> {
+  claim every row in result {
+    any tradeoff in tradeoffs { tradeoff.coefficients == row }
+  }
+
+  claim every tradeoff in tradeoffs { result.has(tradeoff.coefficients) }
+  claim every later in 0..result.size {
+    every earlier in 0..later {
+      not (error_of(carriers, result[later], uncertainty)
+        < error_of(carriers, result[earlier], uncertainty))
+    }
+  }
+
+  tradeoffs
+    .map(tradeoff => copy tradeoff.coefficients)
+    .sorted_by(row => error_of(carriers, row, uncertainty))
+}
+
+// A row's place in the ranking. A signal that isn't a tradeoff comes last.
+spec fn rank_of(row: [Int], ranked: [List<Int>]) -> Int { ranked.find(row) else ranked.size }
+
+spec fn total_rank(rows: [List<Int>], ranked: [List<Int>]) -> Int {
+  rows.sum(row => rank_of(row, ranked))
 }
 
 // Makes one exchange, of the worst member that the best possible newcomer can replace. Returns
@@ -25,11 +79,30 @@ pub fn recommend(carriers: Carriers, tradeoffs: [Combination], uncertainty: Unce
 fn improve(edit basis: Basis, ranked: [List<Int>]) -> Bool {
   claim basis.rows.size == (old basis.rows).size
   claim every at, row in basis.rows { row == (old basis.rows)[at] or ranked.has(row) }
+  claim if result {
+    total_rank(basis.rows, ranked) < total_rank(old basis.rows, ranked)
+  }
+
+  claim result or every at, member in basis.rows {
+    every rank in 0..rank_of(member, ranked) { not basis.can_take(at, ranked[rank]) }
+  }
 
   ranks = basis.rows.map(row => ranked.find(row) else ranked.size)
   worst_first = List.filled_by(ranks.size, at => at).sorted_by(at => -ranks[at])
+  prove every at, member in basis.rows { ranks[at] == rank_of(member, ranked) }
+  prove every at in 0..ranks.size { worst_first.has(at) }
   for rank, row in ranked {
-    for at in worst_first {
+    invariant identical(basis, old basis)
+    invariant every at in 0..ranks.size {
+      every tried in 0..min(rank, ranks[at]) { not basis.can_take(at, ranked[tried]) }
+    }
+
+    for turn, at in worst_first {
+      invariant identical(basis, old basis)
+      invariant every tried in worst_first[..turn] {
+        rank >= ranks[tried] or not basis.can_take(tried, row)
+      }
+
       if rank < ranks[at] and basis.exchange(at, row) { return true }
     }
   }
