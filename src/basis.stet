@@ -11,11 +11,14 @@ pub type Basis {
 }
   claim is_square(@rows, @columns)
   // Combining any cycle counts and converting back gives the original ones.
-  claim every counts: List<Int> {
-    if counts.size == @rows.size { recovers(@rows, @columns, counts) }
+  claim every counts: Counts {
+    if counts.each.size == @rows.size { recovers(@rows, @columns, counts.each) }
   }
   // One cycle of a member, converted back and combined again, is one of it and none of the others.
   claim is_inverse(@rows, @columns)
+
+// A cycle count for each signal. Unlike those of a List<Int>, these may need more than 64 bits.
+pub spec data Counts { each: List<Int> }
 
 pub spec fn is_square(rows: [List<Int>], columns: [List<Integer>]) -> Bool {
   columns.size == rows.size
@@ -55,10 +58,10 @@ pub fn Basis.new(count: Size) -> Basis {
   rows = List.filled_by(count, index => unit(count, index))
   columns = rows.map(row => row.map(entry => Integer.from_int(entry)))
   prove every m in 0..count { is_unit(rows[m], m) and is_unit(values(columns[m]), m) }
-  prove every counts: List<Int> {
-    if counts.size == count { recovers(rows, columns, counts) }
+  prove every counts: Counts {
+    if counts.each.size == count { recovers(rows, columns, counts.each) }
   } by {
-    identity_recovers(rows, columns, counts)
+    identity_recovers(rows, columns, counts.each)
   }
 
   Basis { rows, columns }
@@ -67,6 +70,27 @@ pub fn Basis.new(count: Size) -> Basis {
 // The combination, written in terms of the rows, takes this one exactly once, added or subtracted.
 pub spec fn Basis.can_take(self, at: Int, row: [Int]) -> Bool {
   0 <= at < @columns.size and dot(row, values(@columns[at])) is 1 | -1
+}
+
+// `can_take` turns down no exchange that would leave a set that converts back.
+pub proof fn can_take_any_that_converts_back(before: Basis, after: Basis, at: Int) {
+  require after.rows.size == before.rows.size, 0 <= at < before.rows.size
+  require every m, row in before.rows { m == at or after.rows[m] == row }
+  claim before.can_take(at, after.rows[at])
+
+  // These counts make one cycle of the newcomer, and none of the members that stay. So that 1 is a
+  // whole multiple of the newcomer's share of the member that leaves.
+  spec counts = Counts { each: values(after.columns[at]) }
+  spec row = after.rows[at]
+  prove recovers(before.rows, before.columns, counts.each)
+  count_from_members(before.rows, before.columns, counts.each, row)
+  sum_differs_at(
+    range_list(0, before.rows.size),
+    at,
+    m => dot(before.rows[m], counts.each) * dot(row, values(before.columns[m])),
+    _ => 0,
+  )
+  prove dot(before.rows[at], counts.each) * dot(row, values(before.columns[at])) == 1
 }
 
 // Puts a combination in place of one row, if the set would still convert back.
@@ -87,10 +111,10 @@ pub fn Basis.exchange(edit self, at: Size, row: [Int]) -> Bool {
 
   @rows[at] = copy row
   proof exchange_keeps_inverse(old @rows, old @columns, @rows, @columns, at, sign)
-  prove every counts: List<Int> {
-    if counts.size == @rows.size { recovers(@rows, @columns, counts) }
+  prove every counts: Counts {
+    if counts.each.size == @rows.size { recovers(@rows, @columns, counts.each) }
   } by {
-    exchange_recovers(old @rows, old @columns, @rows, @columns, at, sign, counts)
+    exchange_recovers(old @rows, old @columns, @rows, @columns, at, sign, counts.each)
   }
 
   true
@@ -100,15 +124,19 @@ pub fn Basis.exchange(edit self, at: Size, row: [Int]) -> Bool {
 pub fn Basis.formula(self, order: [Int], signal: Size) -> List<Integer> {
   proved require is_permutation(order, range_list(0, @rows.size)) and signal < @rows.size
   claim result.size == order.size
-  claim every counts: List<Int> {
-    if counts.size == @rows.size { worked_out(self, order, result, counts) == counts[signal] }
+  claim every counts: Counts {
+    if counts.each.size == @rows.size {
+      worked_out(self, order, result, counts.each) == counts.each[signal]
+    }
   }
 
   factors = order.map(at => copy @columns[at][signal])
-  prove every counts: List<Int> {
-    if counts.size == @rows.size { worked_out(self, order, factors, counts) == counts[signal] }
+  prove every counts: Counts {
+    if counts.each.size == @rows.size {
+      worked_out(self, order, factors, counts.each) == counts.each[signal]
+    }
   } by {
-    recovers_in_order(self, order, factors, signal, counts)
+    recovers_in_order(self, order, factors, signal, counts.each)
   }
 
   factors
