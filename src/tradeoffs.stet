@@ -6,7 +6,7 @@ part proofs/tradeoffs
 
 import big { Integer }
 import ./combination { Carriers, Combination, Cost, Measures }
-import ./vector { dot, dot_le, dot_with_item, squares, values }
+import ./vector { dot, dot_le, dot_negated, dot_with_item, squares, values }
 
 // The top of this range keeps the square of a coefficient in an Int.
 pub type Limit = Int where 1 <= it <= 1_000_000_000
@@ -17,6 +17,22 @@ pub spec fn is_allowed(carriers: Carriers, limit: Int, coefficients: [Int]) -> B
   coefficients.size == carriers.signals.size
     and coefficients.all(coefficient => -limit <= coefficient <= limit)
     and carriers.measures(coefficients).lane > 0
+}
+
+// Leaving out the negative frequencies loses nothing. Each is the negative of a combination that
+// competes, with the same wavelength, noise and size of delay.
+pub proof fn negative_is_allowed(carriers: Carriers, limit: Int, coefficients: [Int]) {
+  require coefficients.size == carriers.signals.size, carriers.measures(coefficients).lane < 0
+  require coefficients.all(coefficient => -limit <= coefficient <= limit)
+
+  spec negative = coefficients.map(coefficient => -coefficient)
+  spec measures = carriers.measures(coefficients)
+  claim is_allowed(carriers, limit, negative)
+  claim carriers.measures(negative) == Measures { ..measures, lane: -measures.lane }
+
+  dot_negated(coefficients, negative, carriers.lanes)
+  dot_negated(coefficients, negative, values(carriers.delays))
+  prove squares(negative) == squares(coefficients)
 }
 
 // The combination is in the list, or something in the list beats it.
@@ -91,12 +107,18 @@ pub fn best_tradeoffs(carriers: Carriers, limit: Limit) -> List<Combination> {
     }
   }
 
+  claim every i in 1..result.size { result[i - 1].cost.lane <= result[i].cost.lane }
+  claim terminates
+
   var found = List<Combination>()
   low = Corner(carriers, -limit)
   high = Corner(carriers, limit)
   proof no_variance_around_zero(carriers, low.coefficients, high.coefficients)
   search(carriers, low, high, Integer.from_int(0), edit found)
-  found.sort_with(is_listed_before)
+  proof front_is_best(carriers, limit, found)
+  spec unsorted = found
+  put_in_order(edit found)
+  proof best_in_any_order(carriers, limit, unsorted, found)
   prove every rival: List<Int> {
     every listed in found {
       if carriers.measures(rival).lane > 0
@@ -120,6 +142,13 @@ pub fn may_be_slow(signal_count: Size, limit: Limit) -> Bool {
   plane > 5_000_000
 }
 
+fn put_in_order(edit found: List<Combination>) {
+  claim is_permutation(found, old found)
+  claim every i in 1..found.size { found[i - 1].cost.lane <= found[i].cost.lane }
+
+  found.sort_with(is_listed_before)
+}
+
 fn is_listed_before(a: Combination, b: Combination) -> Bool {
   if a.cost.lane != b.cost.lane { return a.cost.lane < b.cost.lane }
   noise_order = a.cost.variance.compare(b.cost.variance)
@@ -139,6 +168,7 @@ fn search(
   proved require is_in_box(low.coefficients, low.coefficients, high.coefficients)
   proved require variance.value() == least_variance(carriers, low.coefficients, high.coefficients)
   proved require is_front(carriers, found)
+  decreases high.coefficients.sum() - low.coefficients.sum()
   claim is_front(carriers, found)
   claim every member in found {
     (old found).has(member) or is_in_box(member.coefficients, low.coefficients, high.coefficients)

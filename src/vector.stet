@@ -43,6 +43,13 @@ pub proof fn dot_le(small: [Int], large: [Int], weights: [Int]) {
   claim dot(small, weights) <= dot(large, weights)
 }
 
+pub proof fn dot_negated(a: [Int], negative: [Int], b: [Int]) {
+  require a.size == b.size, negative == a.map(entry => -entry)
+  claim dot(negative, b) == -dot(a, b)
+
+  sum_scaled(range_list(0, a.size), -1, i => a[i] * b[i], i => negative[i] * b[i])
+}
+
 pub proof fn dot_unit(a: [Int], b: [Int], index: Int) {
   require a.size == b.size, 0 <= index < a.size, is_unit(a, index)
   claim dot(a, b) == b[index]

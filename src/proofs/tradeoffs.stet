@@ -114,3 +114,24 @@ proof fn scaled_down(a: Int, b: Int, small: Int, large: Int) {
   require b >= 0, 0 < small <= large, a * large <= b * small
   claim a <= b
 }
+
+// If a rival beat a member, then so would the member that accounts for that rival.
+proof fn front_is_best(carriers: Carriers, limit: Int, found: [Combination]) {
+  require is_front(carriers, found)
+  require every member in found { is_allowed(carriers, limit, member.coefficients) }
+  require every other: List<Int> {
+    if is_allowed(carriers, limit, other) { accounts_for(carriers, found, other) }
+  }
+
+  claim is_best_list(carriers, limit, found)
+}
+
+proof fn best_in_any_order(
+  carriers: Carriers,
+  limit: Int,
+  list: [Combination],
+  reordered: [Combination],
+) {
+  require is_best_list(carriers, limit, list), is_permutation(reordered, list)
+  claim is_best_list(carriers, limit, reordered)
+}
