@@ -112,6 +112,13 @@ test "a member of the set that isn't a tradeoff is marked" with scenarios {
   })
 }
 
+test "the defaults are those that the README gives" with scenarios {
+  gps = "1575.42:0.01 1227.60:0.01 1176.45:0.01"
+  with_tool(() => {
+    expect run_command(gps) == run_command("{gps} --limit 10 --range-error 0.5 --delay-error 0.1")
+  })
+}
+
 test "the options for what's known change the set" with scenarios {
   with_tool(() => {
     output = run_command("1575.42:0.01 1227.60:0.02 --range-error 0 --delay-error 0").stdout
