@@ -82,7 +82,6 @@ pub proof fn can_take_any_that_converts_back(before: Basis, after: Basis, at: In
   // whole multiple of the newcomer's share of the member that leaves.
   spec counts = Counts { each: values(after.columns[at]) }
   spec row = after.rows[at]
-  prove recovers(before.rows, before.columns, counts.each)
   count_from_members(before.rows, before.columns, counts.each, row)
   sum_differs_at(
     range_list(0, before.rows.size),

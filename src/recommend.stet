@@ -90,7 +90,6 @@ fn improve(edit basis: Basis, ranked: [List<Int>]) -> Bool {
   ranks = basis.rows.map(row => ranked.find(row) else ranked.size)
   worst_first = List.filled_by(ranks.size, at => at).sorted_by(at => -ranks[at])
   prove every at, member in basis.rows { ranks[at] == rank_of(member, ranked) }
-  prove every at in 0..ranks.size { worst_first.has(at) }
   for rank, row in ranked {
     invariant identical(basis, old basis)
     invariant every at in 0..ranks.size {

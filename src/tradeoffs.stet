@@ -32,7 +32,6 @@ pub proof fn negative_is_allowed(carriers: Carriers, limit: Int, coefficients: [
 
   dot_negated(coefficients, negative, carriers.lanes)
   dot_negated(coefficients, negative, values(carriers.delays))
-  prove squares(negative) == squares(coefficients)
 }
 
 // The combination is in the list, or something in the list beats it.
@@ -82,6 +81,8 @@ fn Corner.moved(self, carriers: Carriers, side: Size, coefficient: Int) -> Corne
 
   // Each sum changes by just the one term.
   proof dot_with_item(@coefficients, carriers.lanes, side, coefficient)
+
+  // That goes for the delay too.
   proof dot_with_item(@coefficients, values(carriers.delays), side, coefficient)
   step = coefficient - @coefficients[side]
   var coefficients = copy @coefficients

@@ -46,8 +46,6 @@ pub proof fn dot_le(small: [Int], large: [Int], weights: [Int]) {
 pub proof fn dot_negated(a: [Int], negative: [Int], b: [Int]) {
   require a.size == b.size, negative == a.map(entry => -entry)
   claim dot(negative, b) == -dot(a, b)
-
-  sum_scaled(range_list(0, a.size), -1, i => a[i] * b[i], i => negative[i] * b[i])
 }
 
 pub proof fn dot_unit(a: [Int], b: [Int], index: Int) {
@@ -76,6 +74,4 @@ pub proof fn sum_in_order(terms: [Int], order: [Int], reordered: [Int]) {
   claim reordered.sum() == terms.sum()
 
   permutation_sum(order, range_list(0, terms.size), at => terms.get(at) else 0)
-  prove reordered == order.map(at => terms.get(at) else 0)
-  prove terms == range_list(0, terms.size).map(at => terms.get(at) else 0)
 }

@@ -186,7 +186,6 @@ proof fn recovers_in_order(
   claim worked_out(basis, order, factors, counts) == counts[signal]
 
   spec all = range_list(0, order.size)
-  prove recovered(basis.rows, basis.columns, counts, signal) == counts[signal]
   sum_in_order(
     all.map(at => dot(basis.rows[at], counts) * basis.columns[at][signal].value()),
     order,
