@@ -71,18 +71,41 @@ The set is in order of error. A count can only be rounded safely if its error is
 With real signals, three at a limit of 1,000, four at 100 or five at 20 take a second or two at most. Five at 100 take about a minute. The time climbs steeply with the limit and with each further signal, and is worse for frequencies that share no large factor. The command warns before a search that may be long.
 
 ## What's proved
-For any signals and any limit, with exact arithmetic:
-- A listed combination counts as delay-free just when Σ k/f is exactly zero.
-- No listed combination is beaten by another within the limit, whether noise and delay are compared in cycles or in metres.
-- Every combination within the limit that has a wavelength is listed, or is beaten by one that is. Every listed one is within the limit and has a wavelength.
-- The recommended set has one member for each signal, and each is a listed combination or an original signal. Combining any cycle counts and applying the set's whole-number inverse gives those counts back.
+For any signals and any limit, with exact arithmetic. A combination here is one that has a wavelength.
 
-The proofs are about the values that the program computes, on runs that finish.
+**The input**
+- Each frequency and noise level is read exactly as it was typed, or refused. A well-formed signal whose numbers can be held exactly is read.
+- Those are the signals that are analysed, and noise in millimetres is converted to cycles without rounding.
+
+**The tradeoffs**
+- No listed combination is beaten by another within the limit, whether noise and delay are compared in cycles or in metres.
+- Every combination within the limit is listed, or is beaten by one that is. A combination and its negative count as one.
+- Every listed one is within the limit and has a wavelength, and the longest wavelengths come first.
+- The table has a row for each, with its coefficients, and with the note `delay-free` just when Σ k/f is exactly zero.
+- The line `No combination within this limit is delay-free.` is chosen just when that's true of every combination within the limit, listed or not.
+
+**The set**
+- It has one member for each signal. Each is a listed combination or an original signal, is within the limit and has a wavelength.
+- The factors in its formulas give back the original cycle counts, whatever those are, and in whichever order the members are shown.
+- A member's notes say `beaten` just when something within the limit beats it, and `delay-free` just when it is.
+- No single exchange helps. If a listed combination could take a member's place and the set would still convert back, then that member is listed too, and its error, as the program computes it, is no greater.
+
+The search and the choice of set both come to an end.
+
+### Where the proofs stop
+- They start from the arguments after the options have been split off, and end at the tradeoffs' cells, the notes and the formulas' factors. Putting those together into the printed text is only tested.
+- They say nothing about the figures, which are floats, and that includes the error by which the set is chosen.
+- They cover runs that don't stop on a run-time check, and they rely on the claims of Stet's libraries for decimals and big integers.
+
+## What's checked at run time
+Indexes and sums in fixed-width integers are checked as the program runs, where they aren't proved. So is each conversion of an exact measure to a float. A failed check stops it with exit code 101 before any of the report is printed. No input is known that makes one fail.
 
 ## What's only tested
-- Reading the command line, and converting noise from millimetres to cycles.
-- The printed text: the figures, which are rounded floats, the order of the rows, the notes beside them and the formulas. One test reads the printed set and formulas back, and checks that they undo each other.
-- That the set is a good one. It's picked by a heuristic, and may not be the best.
-- That the search finishes, and how fast.
+- The printed report. A test draws up to four signals, with real and extreme frequencies and noise in both units, runs the command and reads its output back. It compares every row, figure, note and formula, their order and the choice of set with a separate model, which tries every combination in exact fractions (src/model.tests, src/printed.tests). The drawn limits go up to 24 for two signals, 5 for three and 2 for four.
+- That no combination is listed twice, by the same test.
+- The column titles and layout, the options and their defaults, the messages and the exit codes, by examples.
+- That large searches finish in practice, by test/run.sh.
+
+Nothing checks that the set is the best of all sets, and it may not be.
 
 NOTES.md has the choices that were made where the spec is silent.
