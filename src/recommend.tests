@@ -26,6 +26,19 @@ test "GPS gets three wide lanes" {
   expect recommended(gps(), 10, usual) == [[0, 1, -1], [1, -7, 6], [4, -8, 3]]
 }
 
+test "Galileo gets a set that can be rounded, though no single exchange leads to it" {
+  carriers = carriers_of("1575.42:2mm 1176.45:2mm 1207.14:2mm 1278.75:2mm")
+  uncertainty = Uncertainty { range: 0.02, first_delay: 5.0 }
+  errors = recommended(carriers, 10, uncertainty).map(row => error_of(carriers, row, uncertainty))
+  expect errors.map(error => error.to_fixed(2)).sorted() == ["0.08", "0.11", "0.12", "0.19"]
+}
+
+test "no beaten signal stays if two exchanges at once would drop it" {
+  carriers = carriers_of("1191.795:3mm 2492.028:3mm 1561.098:1mm")
+  expect recommended(carriers, 5, Uncertainty { range: 2.0, first_delay: 0.01 })
+    == [[-1, -2, 4], [-1, 3, -4], [4, 0, -3]]
+}
+
 test "with nothing unknown but noise, the signals are best left alone" {
   expect recommended(gps(), 10, Uncertainty { range: 0.0, first_delay: 0.0 })
     == [[0, 0, 1], [0, 1, 0], [1, 0, 0]]
