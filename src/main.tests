@@ -1,6 +1,6 @@
 // These tests run the real main on a simulated machine.
 import server/scenarios { CommandResult, run_command }
-import ./model { Entries, Entry, Few, Unknowns, affordable_limit }
+import ./model { Band, Entries, Entry, Few, Unknowns, affordable_limit }
 import ./printed { check_report, evaluate, number }
 import ./samples { SmallLimit, SmallSignals }
 
@@ -56,6 +56,27 @@ test "the printed report agrees with the model" (
   metres = [0.0, 0.01, 0.5, 20.0]
   unknowns = Unknowns { range: metres[range - 1], delay: metres[delay - 1] }
   with_tool(() => run_and_check(entries, affordable_limit(entries, reach), unknowns))
+}
+
+// Three real signals have many sets to choose from, and the good ones are far from the signals
+// themselves when the range is known much better than the delay, or much worse.
+test "so does the report for any three real signals" (
+  bands: [Band; 3],
+  centicycles: [Few; 3],
+  is_range_known: Bool,
+) with scenarios {
+  entries = List.filled_by(3, i => Entry {
+    frequency: :real(bands[i]),
+    level: :centicycles(centicycles[i]),
+  })
+
+  unknowns = if is_range_known {
+    Unknowns { range: 0.02, delay: 5.0 }
+  } else {
+    Unknowns { range: 2.0, delay: 0.01 }
+  }
+
+  with_tool(() => run_and_check(entries, 5, unknowns))
 }
 
 test "so does the report for GPS, with noise in both units" with scenarios {

@@ -184,3 +184,14 @@ pub fn determinant(rows: [List<Int>]) -> Int {
 
   total
 }
+
+// Every way to pick `size` of the numbers below `count`.
+pub fn subsets(count: Int, size: Int) -> List<List<Int>> {
+  if size == 0 { return [[]] }
+  var all = List<List<Int>>()
+  for last in 0..count {
+    for start in subsets(last, size - 1) { all.push(start + [last]) }
+  }
+
+  all
+}

@@ -1,5 +1,5 @@
 // Reads the printed report back, and compares it with the model.
-import ./model { Entry, Exact, Unknowns, alone, candidates, determinant, exact, unbeaten }
+import ./model { Entry, Exact, Unknowns, alone, candidates, determinant, exact, subsets, unbeaten }
 
 const no_delay_free_line = "No combination within this limit is delay-free."
 
@@ -95,22 +95,38 @@ fn check_set(lines: [Str], entries: [Entry], unknowns: Unknowns, all: [Exact]) -
 
 fn is_beaten(member: Exact, all: [Exact]) -> Bool { all.any(rival => rival.beats(member)) }
 
-// The set is in order of error, and no tradeoff that's better than a member could take its place.
-fn check_choice(members: [Exact], first: Entry, unknowns: Unknowns, all: [Exact]) {
+// The set is in order of error. Every other set that converts back is tried, and for each member
+// that it drops, it has to take in one that's no better.
+fn check_choice(members: [Exact], entries: [Entry], unknowns: Unknowns, all: [Exact]) {
+  first = entries[0]
+
   // The program rounds differently, so errors that agree to 14 digits count as a tie.
   errors = members.map(member => member.error(first, unknowns) * (1.0 - 1e-14))
   for place in 1..members.size {
     expect errors[place - 1] <= members[place].error(first, unknowns)
   }
 
-  best = unbeaten(all)
-  for place, member in members {
-    for newcomer in best {
-      var rows = members.map(each => copy each.coefficients)
-      rows[place] = copy newcomer.coefficients
-      if determinant(rows).abs() == 1 {
-        expect not is_beaten(member, all) and errors[place] <= newcomer.error(first, unknowns)
-      }
+  // A beaten signal is the worst kind of member.
+  var choices =
+    unbeaten(all).map(each => (false, each.error(first, unknowns), copy each.coefficients))
+  for index in 0..members.size {
+    signal = exact(entries, alone(members.size, index))
+    if is_beaten(signal, all) {
+      choices.push((true, signal.error(first, unknowns), copy signal.coefficients))
+    }
+  }
+
+  rows = members.map(member => copy member.coefficients)
+  are_beaten = members.map(member => is_beaten(member, all))
+  for picks in subsets(choices.size, members.size) {
+    other = picks.map(pick => copy choices[pick].2)
+    if determinant(other).abs() != 1 { continue }
+    newcomers = picks.filter(pick => not rows.has(choices[pick].2))
+    for place, member in members {
+      if other.has(member.coefficients) { continue }
+      expect newcomers.any(
+        pick => (are_beaten[place], errors[place]) <= (choices[pick].0, choices[pick].1)
+      )
     }
   }
 }
@@ -135,6 +151,6 @@ pub fn check_report(report: Str, entries: [Entry], limit: Int, unknowns: Unknown
   check_signals(sections[0], entries)
   check_tradeoffs(sections[1], entries, limit, all)
   members = check_set(sections[2], entries, unknowns, all)
-  check_choice(members, entries[0], unknowns, all)
+  check_choice(members, entries, unknowns, all)
   check_formulas(sections[3], members)
 }

@@ -25,6 +25,33 @@ pub fn recommend(carriers: Carriers, tradeoffs: [Combination], uncertainty: Unce
     }
   }
 
+  // Another set can only drop a member by taking in one that's no better.
+  claim every other: Basis {
+    if is_made_of(other, carriers, tradeoffs) {
+      every row in result.rows {
+        other.rows.has(row) or any newcomer in other.rows {
+          not result.rows.has(newcomer)
+            and if is_listed(newcomer, tradeoffs) == is_listed(row, tradeoffs) {
+              not (error_of(carriers, newcomer, uncertainty) < error_of(carriers, row, uncertainty))
+            } else {
+              is_listed(row, tradeoffs)
+            }
+        }
+      }
+    }
+  }
+
+  // If the tradeoffs alone make a set, then no member is beaten, or has an error above its largest.
+  claim every other: Basis {
+    if other.rows.size == carriers.count() and other.rows.all(row => is_listed(row, tradeoffs)) {
+      every row in result.rows {
+        is_listed(row, tradeoffs) and any rival in other.rows {
+          not (error_of(carriers, rival, uncertainty) < error_of(carriers, row, uncertainty))
+        }
+      }
+    }
+  }
+
   claim terminates
 
   ranked = by_error(carriers, tradeoffs, uncertainty)
@@ -38,6 +65,17 @@ pub fn recommend(carriers: Carriers, tradeoffs: [Combination], uncertainty: Unce
 
 spec fn has_wavelength(carriers: Carriers, row: [Int]) -> Bool {
   row.size == carriers.count() and carriers.measures(row).lane > 0
+}
+
+spec fn is_listed(row: [Int], tradeoffs: [Combination]) -> Bool {
+  any tradeoff in tradeoffs { tradeoff.coefficients == row }
+}
+
+// The set has a member for each signal, and each is a tradeoff or an original signal.
+spec fn is_made_of(set: Basis, carriers: Carriers, tradeoffs: [Combination]) -> Bool {
+  set.rows.size == carriers.count() and every row in set.rows {
+    is_listed(row, tradeoffs) or any index in 0..carriers.count() { is_unit(row, index) }
+  }
 }
 
 fn error_of(carriers: Carriers, row: [Int], uncertainty: Uncertainty) -> F64 {
