@@ -1,9 +1,12 @@
 // A set of combinations from whose cycle counts the original ones can be recovered. It's a square
 // matrix of whole numbers, kept together with its inverse, which is whole too.
-part proofs/basis
+part draft, proofs/basis, proofs/draft
 
 import big { Integer }
-import ./vector { dot, dot_linear, dot_unit, is_unit, sum_in_order, unit, values, weighted_sum }
+import ./vector {
+  dot, dot_commutes, dot_linear, dot_unit, is_unit, minus_multiple, sum_in_order, unit, values,
+  weighted_sum,
+}
 
 pub type Basis {
   pub readonly rows: List<List<Int>>,         // each combination's coefficients
@@ -67,58 +70,6 @@ pub fn Basis.new(count: Size) -> Basis {
   Basis { rows, columns }
 }
 
-// The combination, written in terms of the rows, takes this one exactly once, added or subtracted.
-pub spec fn Basis.can_take(self, at: Int, row: [Int]) -> Bool {
-  0 <= at < @columns.size and dot(row, values(@columns[at])) is 1 | -1
-}
-
-// `can_take` turns down no exchange that would leave a set that converts back.
-pub proof fn can_take_any_that_converts_back(before: Basis, after: Basis, at: Int) {
-  require after.rows.size == before.rows.size, 0 <= at < before.rows.size
-  require every m, row in before.rows { m == at or after.rows[m] == row }
-  claim before.can_take(at, after.rows[at])
-
-  // These counts make one cycle of the newcomer, and none of the members that stay. So that 1 is a
-  // whole multiple of the newcomer's share of the member that leaves.
-  spec counts = Counts { each: values(after.columns[at]) }
-  spec row = after.rows[at]
-  count_from_members(before.rows, before.columns, counts.each, row)
-  sum_differs_at(
-    range_list(0, before.rows.size),
-    at,
-    m => dot(before.rows[m], counts.each) * dot(row, values(before.columns[m])),
-    _ => 0,
-  )
-  prove dot(before.rows[at], counts.each) * dot(row, values(before.columns[at])) == 1
-}
-
-// Puts a combination in place of one row, if the set would still convert back.
-pub fn Basis.exchange(edit self, at: Size, row: [Int]) -> Bool {
-  require at < @rows.size, row.size == @rows.size
-  claim @rows == if result { (old @rows).with_item_at(at, row) } else { old @rows }
-  claim result == (old self).can_take(at, row)
-  claim result or identical(self, old self)
-
-  some(sign) = weighted_sum(row, @columns[at]).to_int() else return false
-  if sign != 1 and sign != -1 { return false }
-
-  pivot = @columns[at].map(entry => entry.mul_int(sign))
-  @columns = List.filled_by(@columns.size, index => {
-    column = @columns[index]
-    if index == at { copy pivot } else { minus_multiple(column, weighted_sum(row, column), pivot) }
-  })
-
-  @rows[at] = copy row
-  proof exchange_keeps_inverse(old @rows, old @columns, @rows, @columns, at, sign)
-  prove every counts: Counts {
-    if counts.each.size == @rows.size { recovers(@rows, @columns, counts.each) }
-  } by {
-    exchange_recovers(old @rows, old @columns, @rows, @columns, at, sign, counts.each)
-  }
-
-  true
-}
-
 // The factors that give one signal's count from the members' counts, with the members in `order`.
 pub fn Basis.formula(self, order: [Int], signal: Size) -> List<Integer> {
   proved require is_permutation(order, range_list(0, @rows.size)) and signal < @rows.size
@@ -147,14 +98,4 @@ pub spec fn worked_out(basis: Basis, order: [Int], factors: [Integer], counts: [
 
   range_list(0, order.size)
     .sum(place => dot(basis.rows[order[place]], counts) * factors[place].value())
-}
-
-fn minus_multiple(column: [Integer], factor: Integer, pivot: [Integer]) -> List<Integer> {
-  require column.size == pivot.size
-  claim result.size == column.size
-  claim every i, entry in result {
-    entry.value() == column[i].value() - factor.value() * pivot[i].value()
-  }
-
-  List.filled_by(column.size, i => column[i].sub(factor.mul(pivot[i])))
 }

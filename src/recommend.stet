@@ -1,29 +1,16 @@
 // Picks the set of combinations to recommend.
-import ./basis { Basis }
+import ./basis { Basis, Draft, members_are_not_enough }
 import ./combination { Carriers, Combination }
 import ./figures { Figures, Uncertainty }
+import ./span { too_few }
 import ./vector { is_unit }
 
-// Starts from the signals themselves, and exchanges a member for a better tradeoff for as long as
-// one fits. Any tradeoff is better than a signal that's beaten.
+// Of all the sets that convert back, returns the one whose worst member is the best, and then whose
+// next worst is, and so on. Any tradeoff is better than a signal that's beaten, and otherwise a
+// smaller error is better.
 pub fn recommend(carriers: Carriers, tradeoffs: [Combination], uncertainty: Uncertainty) -> Basis {
   proved require every tradeoff in tradeoffs { has_wavelength(carriers, tradeoff.coefficients) }
-  claim result.rows.size == carriers.count()
-  claim every at, row in result.rows {
-    is_unit(row, at) or any tradeoff in tradeoffs { tradeoff.coefficients == row }
-  }
-
-  // No single exchange helps. If a tradeoff could take a member's place, that member is a tradeoff
-  // too, and its error is no greater.
-  claim every at, row in result.rows {
-    every tradeoff in tradeoffs {
-      if result.can_take(at, tradeoff.coefficients) {
-        (any listed in tradeoffs { listed.coefficients == row })
-          and not (error_of(carriers, tradeoff.coefficients, uncertainty)
-            < error_of(carriers, row, uncertainty))
-      }
-    }
-  }
+  claim is_made_of(result, carriers, tradeoffs)
 
   // Another set can only drop a member by taking in one that's no better.
   claim every other: Basis {
@@ -54,13 +41,29 @@ pub fn recommend(carriers: Carriers, tradeoffs: [Combination], uncertainty: Unce
 
   claim terminates
 
-  ranked = by_error(carriers, tradeoffs, uncertainty)
-  var basis = Basis(carriers.count())
-  loop {
-    decreases total_rank(basis.rows, ranked)
-
-    if not improve(edit basis, ranked) { return basis }
+  signals = Basis(carriers.count())
+  ranked = rank(carriers, tradeoffs, signals.rows, uncertainty)
+  draft = Draft(signals)
+  prove every other: Basis {
+    if is_made_of(other, carriers, tradeoffs) {
+      every row in other.rows { is_listed(row, tradeoffs) or signals.rows.has(row) }
+    }
   }
+
+  prove every other: Basis {
+    if is_made_of(other, carriers, tradeoffs) { completes(other, draft, ranked) }
+  }
+
+  found = best_completion(draft, ranked)
+
+  // There's always a set, so this never panics.
+  prove completes(signals, draft, ranked) and found is not none
+  best = found else panic("the signals themselves make a set")
+  prove every other: Basis {
+    if is_made_of(other, carriers, tradeoffs) { ranks_above(best.rows, other.rows, ranked) }
+  }
+
+  best
 }
 
 spec fn has_wavelength(carriers: Carriers, row: [Int]) -> Bool {
@@ -82,17 +85,35 @@ fn error_of(carriers: Carriers, row: [Int], uncertainty: Uncertainty) -> F64 {
   Figures(carriers, row).expected_error(uncertainty)
 }
 
-// The tradeoffs' coefficients, from the least expected error to the most.
-fn by_error(
+// The tradeoffs, and then the signals that aren't among them.
+fn rank(
   carriers: Carriers,
   tradeoffs: [Combination],
+  signals: [List<Int>],
   uncertainty: Uncertainty,
 ) -> List<List<Int>> {
-  claim every row in result {
-    any tradeoff in tradeoffs { tradeoff.coefficients == row }
+  claim every row in result { is_listed(row, tradeoffs) or signals.has(row) }
+  claim every tradeoff in tradeoffs { result.has(tradeoff.coefficients) }
+  claim every signal in signals { result.has(signal) }
+  claim every later in 0..result.size {
+    every earlier in 0..later {
+      if is_listed(result[later], tradeoffs) == is_listed(result[earlier], tradeoffs) {
+        not (error_of(carriers, result[later], uncertainty)
+          < error_of(carriers, result[earlier], uncertainty))
+      } else {
+        is_listed(result[earlier], tradeoffs)
+      }
+    }
   }
 
-  claim every tradeoff in tradeoffs { result.has(tradeoff.coefficients) }
+  listed = tradeoffs.map(tradeoff => copy tradeoff.coefficients)
+  beaten = signals.filter(signal => not listed.has(signal))
+  by_error(carriers, listed, uncertainty) + by_error(carriers, beaten, uncertainty)
+}
+
+// From the least expected error to the most.
+fn by_error(carriers: Carriers, rows: [List<Int>], uncertainty: Uncertainty) -> List<List<Int>> {
+  claim is_permutation(result, rows)
   claim every later in 0..result.size {
     every earlier in 0..later {
       not (error_of(carriers, result[later], uncertainty)
@@ -100,49 +121,46 @@ fn by_error(
     }
   }
 
-  tradeoffs
-    .map(tradeoff => copy tradeoff.coefficients)
-    .sorted_by(row => error_of(carriers, row, uncertainty))
+  rows.sorted_by(row => error_of(carriers, row, uncertainty))
 }
 
-// A row's place in the ranking. A signal that isn't a tradeoff comes last.
-spec fn rank_of(row: [Int], ranked: [List<Int>]) -> Int { ranked.find(row) else ranked.size }
-
-spec fn total_rank(rows: [List<Int>], ranked: [List<Int>]) -> Int {
-  rows.sum(row => rank_of(row, ranked))
+// The set is the draft's members, and some of the candidates.
+spec fn completes(set: Basis, draft: Draft, candidates: [List<Int>]) -> Bool {
+  set.extends(draft) and every row in set.rows { draft.members.has(row) or candidates.has(row) }
 }
 
-// Makes one exchange, of the worst member that the best possible newcomer can replace. Returns
-// false if there's none. Each lowers the sum of the members' ranks, so they come to an end.
-fn improve(edit basis: Basis, ranked: [List<Int>]) -> Bool {
-  claim basis.rows.size == (old basis.rows).size
-  claim every at, row in basis.rows { row == (old basis.rows)[at] or ranked.has(row) }
-  claim if result {
-    total_rank(basis.rows, ranked) < total_rank(old basis.rows, ranked)
-  }
-
-  claim result or every at, member in basis.rows {
-    every rank in 0..rank_of(member, ranked) { not basis.can_take(at, ranked[rank]) }
-  }
-
-  ranks = basis.rows.map(row => ranked.find(row) else ranked.size)
-  worst_first = List.filled_by(ranks.size, at => at).sorted_by(at => -ranks[at])
-  prove every at, member in basis.rows { ranks[at] == rank_of(member, ranked) }
-  for rank, row in ranked {
-    invariant identical(basis, old basis)
-    invariant every at in 0..ranks.size {
-      every tried in 0..min(rank, ranks[at]) { not basis.can_take(at, ranked[tried]) }
+// For each of this set's members that the other lacks, the other has a newcomer that's ranked
+// lower.
+spec fn ranks_above(set: [List<Int>], other: [List<Int>], ranked: [List<Int>]) -> Bool {
+  every row in set {
+    other.has(row) or any cut in 0..ranked.size {
+      ranked[..cut].has(row) and other.has(ranked[cut]) and not set.has(ranked[cut])
     }
+  }
+}
 
-    for turn, at in worst_first {
-      invariant identical(basis, old basis)
-      invariant every tried in worst_first[..turn] {
-        rank >= ranks[tried] or not basis.can_take(tried, row)
-      }
-
-      if rank < ranks[at] and basis.exchange(at, row) { return true }
+// Completes the draft from `ranked`, which has the best first. It tries each in turn as the worst
+// of the new members, so the first that works is the best that the worst can be.
+fn best_completion(draft: Draft, ranked: [List<Int>]) -> Basis? {
+  proved require every row in ranked { row.size == draft.columns.size }
+  decreases ranked.size
+  claim if result is some(best) { completes(best, draft, ranked) }
+  claim every other: Basis {
+    if completes(other, draft, ranked) {
+      result is some(best) and ranks_above(best.rows, other.rows, ranked)
     }
   }
 
-  false
+  if draft.open_places() == 0 { return draft.finish() }
+
+  // Skipping the first few saves trying every choice among them.
+  proof members_are_not_enough(draft)
+  for worst in too_few(draft.columns.size, draft.members, ranked)..ranked.size {
+    invariant every other: Basis { not completes(other, draft, ranked[..worst]) }
+
+    larger = draft.with_member(ranked[worst]) else continue
+    if best_completion(larger, ranked[..worst]) is some(best) { return best }
+  }
+
+  none
 }

@@ -19,6 +19,17 @@ pub fn weighted_sum(factors: [Int], weights: [Integer]) -> Integer {
   total
 }
 
+// a - factor * b.
+pub fn minus_multiple(a: [Integer], factor: Integer, b: [Integer]) -> List<Integer> {
+  require a.size == b.size
+  claim result.size == a.size
+  claim every i, entry in result {
+    entry.value() == a[i].value() - factor.value() * b[i].value()
+  }
+
+  List.filled_by(a.size, i => a[i].sub(factor.mul(b[i])))
+}
+
 // A 1 at `index`, among zeros.
 pub spec fn is_unit(vector: [Int], index: Int) -> Bool {
   every i, entry in vector {
@@ -35,6 +46,11 @@ pub fn unit(count: Size, index: Size) -> List<Int> {
 pub proof fn dot_with_item(a: [Int], b: [Int], at: Int, item: Int) {
   require a.size == b.size, 0 <= at < a.size
   claim dot(a.with_item_at(at, item), b) == dot(a, b) + (item - a[at]) * b[at]
+}
+
+pub proof fn dot_commutes(a: [Int], b: [Int]) {
+  require a.size == b.size
+  claim dot(a, b) == dot(b, a)
 }
 
 pub proof fn dot_le(small: [Int], large: [Int], weights: [Int]) {

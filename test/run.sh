@@ -29,6 +29,13 @@ expect_exit 0 1575.420001:2mm 1176.450007:2mm 1207.140013:2mm 1268.520029:2mm 11
   1561.098011:2mm --limit 5
 expect_line '^No combination within this limit is delay-free'
 
+# Most choices among these signals' tradeoffs don't convert back, and there are too many to try.
+expect_exit 0 1526.599858:0.01 1021.449458:0.005 1316.908658:0.005 1686.443793:0.02 \
+  1560.009299:0.01 1240.398465:0.02 1467.849903:0.005 1687.269643:0.02 1306.749385:0.02 \
+  1352.380525:0.01 1231.828334:0.01 1240.933187:0.02 1452.996610:0.01 \
+  --limit 1 --range-error 0.01 --delay-error 0
+expect_line '^ N13 = '
+
 # The ends of every range.
 expect_exit 0 9e12:9e9 0.000001:0.000001mm --limit 1000 --range-error 1e308 --delay-error 1e308
 expect_line '^ N2 = '

@@ -24,7 +24,7 @@ proof fn identity_recovers(rows: [List<Int>], columns: [List<Integer>], counts: 
   }
 }
 
-// What Basis.exchange does to the two matrices.
+// What Draft.replace_stand_in does to the two matrices.
 spec fn is_exchange(
   rows: [List<Int>],
   columns: [List<Integer>],
