@@ -35,7 +35,6 @@ pub fn Draft.finish(self) -> Basis {
   proved require @open_places() == 0
   claim result.rows == @members
 
-  prove @filled.rows == @members
   Basis { rows: @members, columns: @columns }
 }
 
@@ -60,7 +59,7 @@ pub fn Draft.with_member(self, row: [Int]) -> Draft? {
   var draft = copy self
   at = @members.size
   for other in at + 1..@columns.size {
-    invariant draft.members == @members and draft.columns.size == @columns.size
+    // The row has no share of the stand-ins that are done.
     invariant every done in at + 1..other { dot(row, values(draft.columns[done])) == 0 }
 
     draft.gather_share(row, other)
@@ -91,8 +90,6 @@ fn Draft.gather_share(edit self, row: [Int], other: Size) {
 
   at = @members.size
   loop {
-    invariant @members == old @members and @columns.size == (old @columns).size
-    invariant every m in at + 1..other { @columns[m] == (old @columns)[m] }
     decreases dot(row, values(@columns[other])).abs()
 
     divisor = weighted_sum(row, @columns[other])

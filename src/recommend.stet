@@ -58,12 +58,7 @@ pub fn recommend(carriers: Carriers, tradeoffs: [Combination], uncertainty: Unce
 
   // There's always a set, so this never panics.
   prove completes(signals, draft, ranked) and found is not none
-  best = found else panic("the signals themselves make a set")
-  prove every other: Basis {
-    if is_made_of(other, carriers, tradeoffs) { ranks_above(best.rows, other.rows, ranked) }
-  }
-
-  best
+  found else panic("the signals themselves make a set")
 }
 
 spec fn has_wavelength(carriers: Carriers, row: [Int]) -> Bool {

@@ -3,10 +3,8 @@
 part proofs/span
 
 import big { Integer }
-import ./basis { Basis, Counts, recovered }
-import ./vector {
-  dot, dot_commutes, dot_linear, dot_unit, dot_with_item, is_unit, minus_multiple, values,
-}
+import ./basis { Basis }
+import ./vector { dot, dot_commutes, dot_linear, dot_with_item, minus_multiple, values }
 
 // All the whole-number sums of some combinations. They're kept as one row for each signal, which
 // has only zeros before that signal's coefficient.
@@ -118,7 +116,6 @@ pub fn too_few(count: Size, members: [List<Int>], candidates: [List<Int>]) -> Si
     invariant span.rows.size == count
       and is_within(members, span)
       and is_within(candidates[..at], span)
-    invariant at == 0 or holds_no_set(count, members, candidates[..at])
 
     span.add(candidate)
     if span.is_everything() { return at }

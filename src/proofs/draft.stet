@@ -39,8 +39,6 @@ proof fn mixed_count(rows: [List<Int>], at: Int, other: Int, quotient: Int, coun
 
   dot_linear(counts, rows[at], rows[other], sum, quotient, 1)
   dot_commutes(counts, sum)
-  dot_commutes(counts, rows[at])
-  dot_commutes(counts, rows[other])
 }
 
 proof fn mixing_keeps_inverse(
@@ -129,8 +127,6 @@ proof fn mixed_terms(
   require before[other] == b * y and after[other] == a * (x - quotient * y)
   require every m in 0..before.size { m == at or m == other or after[m] == before[m] }
   claim after.sum() == before.sum()
-
-  prove after == before.with_item_at(at, after[at]).with_item_at(other, after[other])
 }
 
 // If a set holds the members and a new row, then the row's only share of a stand-in is 1 or -1.
@@ -157,7 +153,6 @@ proof fn only_one_share_fits(draft: Draft, set: Basis, row: [Int]) {
       m => dot(rows[m], counts.each) * dot(row, values(draft.columns[m])),
       _ => 0,
     )
-    prove dot(rows[at], counts.each) * dot(row, values(draft.columns[at])) == 1
   }
 }
 
@@ -171,9 +166,7 @@ proof fn open_place_needs_a_member(draft: Draft, set: Basis) {
   if set.extends(draft) and every row in set.rows { draft.members.has(row) } {
     spec at = draft.members.size
     spec counts = Counts { each: values(draft.columns[at]) }
-    prove every member in draft.members { dot(member, counts.each) == 0 }
     prove every m in 0..set.rows.size { dot(set.rows[m], counts.each) == 0 }
     count_from_members(set.rows, set.columns, counts.each, draft.filled.rows[at])
-    prove dot(draft.filled.rows[at], counts.each) == 0
   }
 }

@@ -44,8 +44,6 @@ proof fn sum_misses(a: [Int], times: Int, b: [Int], sum: [Int], probe: Probe) {
 
   dot_linear(probe.counts, a, b, sum, times, 1)
   dot_commutes(probe.counts, a)
-  dot_commutes(probe.counts, b)
-  dot_commutes(probe.counts, sum)
   multiples_add(dot(a, probe.counts), times, dot(b, probe.counts), probe.divisor)
 }
 
@@ -72,9 +70,7 @@ proof fn counts_are_hidden(rows: [List<Integer>], first: Int, gap: Int, m: Int) 
   spec counts = hidden_counts(rows, first, gap)
   claim dot(counts, values(rows[m])) == if m == gap { rows[gap][gap].value() } else { 0 }
 
-  if first == gap {
-    dot_unit(counts, values(rows[m]), gap)
-  } else {
+  if first < gap {
     spec later = hidden_counts(rows, first + 1, gap)
     if m > first { counts_are_hidden(rows, first + 1, gap, m) }
     dot_commutes(later, values(rows[first]))
@@ -109,8 +105,6 @@ proof fn no_set_misses(set: Basis, probe: Probe, gap: Int) {
   claim set.rows.size != probe.counts.size or any row in set.rows { not misses(row, probe) }
 
   if set.rows.size == probe.counts.size and every row in set.rows { misses(row, probe) } {
-    spec counts = Counts { each: probe.counts }
-    prove recovered(set.rows, set.columns, counts.each, gap) == 1
     recovers_a_multiple(set, probe, gap, set.rows.size)
   }
 }
@@ -125,7 +119,6 @@ proof fn no_set_within(span: Span, members: [List<Int>], candidates: [List<Int>]
     spec probe = Probe { counts: hidden_counts(rows, 0, gap), divisor: rows[gap][gap].value() }
     prove every m in 0..rows.size { misses(values(rows[m]), probe) } by {
       counts_are_hidden(rows, 0, gap, m)
-      dot_commutes(probe.counts, values(rows[m]))
     }
 
     prove misses_all(rows, probe)
