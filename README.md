@@ -65,10 +65,10 @@ For coefficients k, frequencies f and noise σ in cycles, with phases combined i
 
 One combination *beats* another if its wavelength is no shorter, its noise and the size of its delay in cycles are no larger, and it's better in at least one. So L1 - L2 isn't listed above: L2 - L5 beats it. Combinations whose frequencies add up to zero have no wavelength, and take no part.
 
-The set is in order of error. A count can only be rounded safely if its error is well under half a cycle, so C3 above needs a better delay figure first. If no tradeoff can replace an original signal in the set, the signal stays, marked `beaten, but completes the set`.
+The set is made of listed combinations, and its largest error is as small as they allow. It's shown in order of error. A count can only be rounded safely if its error is well under half a cycle, so C3 above needs a better delay figure first. If the listed combinations hold no set that converts back, original signals fill it up, marked `beaten, but completes the set`.
 
 ## Speed
-With real signals, three at a limit of 1,000, four at 100 or five at 20 take a second or two at most. Five at 100 take about a minute. The time climbs steeply with the limit and with each further signal, and is worse for frequencies that share no large factor. The command warns before a search that may be long.
+With real signals, three at a limit of 1,000, four at 100 or five at 20 take a few seconds at most. Five at 100 take a minute or two, and eight take over a minute at the default limit. The time climbs steeply with the limit and with each further signal, and is worse for frequencies that share no large factor. The command warns before a search that may be long.
 
 ## What's proved
 For any signals and any limit, with exact arithmetic. A combination here is one that has a wavelength.
@@ -88,7 +88,8 @@ For any signals and any limit, with exact arithmetic. A combination here is one 
 - It has one member for each signal. Each is a listed combination or an original signal, is within the limit and has a wavelength.
 - The factors in its formulas give back the original cycle counts, whatever those are, and in whichever order the members are shown.
 - A member's notes say `beaten` just when something within the limit beats it, and `delay-free` just when it is.
-- No single exchange helps. If a listed combination could take a member's place and the set would still convert back, then that member is listed too, and its error, as the program computes it, is no greater.
+- If the listed combinations alone hold a set that converts back, then no member is beaten, and no such set has a smaller largest error.
+- No exchange of one member or several helps. Any other set of listed combinations and original signals that converts back takes in, for each member that it drops, one that's no better. Here a listed combination is better than a beaten signal, and otherwise a smaller error is better.
 
 The search and the choice of set both come to an end.
 
@@ -106,6 +107,6 @@ Indexes and sums in fixed-width integers are checked as the program runs, where 
 - The column titles and layout, the options and their defaults, the messages and the exit codes, by examples.
 - That large searches finish in practice, by test/run.sh.
 
-Nothing checks that the set is the best of all sets, and it may not be.
+The set is only compared with sets of listed combinations and original signals. One that used other beaten combinations could have smaller errors.
 
 NOTES.md has the choices that were made where the spec is silent.
