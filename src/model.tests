@@ -6,18 +6,18 @@ const light = 299_792_458
 
 pub data Fraction { above: Integer, below: Integer }  // `below` is positive
 
-fn fraction(above: Int, below: Int) -> Fraction {
+pub fn fraction(above: Int, below: Int) -> Fraction {
   Fraction { above: Integer.from_int(above), below: Integer.from_int(below) }
 }
 
-fn Fraction.plus(self, other: Fraction) -> Fraction {
+pub fn Fraction.plus(self, other: Fraction) -> Fraction {
   Fraction {
     above: @above.mul(other.below).add(other.above.mul(@below)),
     below: @below.mul(other.below),
   }
 }
 
-fn Fraction.times(self, other: Fraction) -> Fraction {
+pub fn Fraction.times(self, other: Fraction) -> Fraction {
   Fraction { above: @above.mul(other.above), below: @below.mul(other.below) }
 }
 
@@ -25,7 +25,7 @@ fn Fraction.compare_size(self, other: Fraction) -> Int {
   @above.abs().mul(other.below).compare(other.above.abs().mul(@below))
 }
 
-fn Fraction.float(self) -> F64 { @above.divide_to_float(@below) else panic("too large") }
+pub fn Fraction.float(self) -> F64 { @above.divide_to_float(@below) else panic("too large") }
 
 // The carriers of GPS, Galileo, BeiDou and GLONASS.
 pub table Band | hertz: Int {
@@ -61,7 +61,7 @@ pub fn Entry.hertz(self) -> Int {
   }
 }
 
-fn Entry.noise_cycles(self) -> Fraction {
+pub fn Entry.noise_cycles(self) -> Fraction {
   cycles_per_metre = fraction(@hertz(), light)
   match @level {
     :centicycles(count) => fraction(count, 100)
