@@ -1,6 +1,9 @@
 import cli
 import io
+import ./cascade { plan_cascade }
+import ./chance { Percent }
 import ./combination { Carriers }
+import ./errors { steps }
 import ./figures { Metres, Uncertainty }
 import ./recommend { recommend }
 import ./report
@@ -15,7 +18,9 @@ data Options {
   limit: Limit = 10,          // the largest size of a coefficient
   range_error: Metres = 0.5,  // how well the range is known, for picking the set
   delay_error: Metres = 0.1,  // how well the first signal's delay is known, for picking the set
-}
+  cascade: Bool,              // pick a set to fix in order, and say which counts are safe to round
+  success: Percent?,          // the chance that makes a cascade's counts safe (99.9 by default)
+} where cascade or success is none, "--success needs --cascade"
 
 type SignalTexts = List<Text> where it.size > 0
 
@@ -23,7 +28,8 @@ Options is cli.Cli {
   signals as "SIGNAL",
   limit as "-l --limit N",
   range_error as "--range-error METRES",
-  delay_error as "--delay-error METRES"
+  delay_error as "--delay-error METRES",
+  success as "--success PERCENT"
 }
 
 fn main() -> u8 {
@@ -56,11 +62,21 @@ fn analyse(carriers: Carriers, options: Options) -> Text {
 
   tradeoffs = best_tradeoffs(carriers, options.limit)
   uncertainty = Uncertainty { range: options.range_error, first_delay: options.delay_error }
-  basis = recommend(carriers, tradeoffs, uncertainty)
-  sections = [
+  (basis, order) = if options.cascade {
+    (plan_cascade(carriers, options.limit, tradeoffs, uncertainty), report.Order.as_fixed)
+  } else {
+    (recommend(carriers, tradeoffs, uncertainty), report.Order.by_error)
+  }
+
+  var sections: List<Text> = [
     report.signals_section(carriers),
     report.tradeoffs_section(carriers, options.limit, tradeoffs),
-    report.set_section(carriers, basis, proof_only(options.limit), tradeoffs, uncertainty),
+    report.set_section(carriers, basis, proof_only(options.limit), tradeoffs, uncertainty, order),
   ]
+  if options.cascade {
+    asked = options.success else Percent.usual()
+    sections.push(report.cascade_section(steps(carriers, uncertainty, basis.rows), asked))
+  }
+
   sections.join("\n")
 }

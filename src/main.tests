@@ -203,3 +203,301 @@ test "a large search is announced, and still done" with scenarios {
       == "carriers: this search may take very long; a lower --limit is much quicker\n"
   })
 }
+
+test "a percentage that's out of range is refused" with scenarios {
+  with_tool(() => {
+    percent = each("100", "0", "-1", "100.5", "nan", "most")
+    result = run_command("1575.42:2mm 1227.60:2mm --cascade --success {percent}")
+    expect result.exit_code == 2 and result.stdout == "" and result.stderr.contains("success")
+  })
+}
+
+test "so is a percentage without a cascade, even the usual one" with scenarios {
+  with_tool(() => {
+    result = run_command("1575.42:2mm 1227.60:2mm --success {each("95", "99.9")}")
+    expect result.exit_code == 2 and result.stdout == "" and result.stderr.contains("cascade")
+  })
+}
+
+fn expect_report(arguments: Str, stdout: Str) {
+  with_tool(() => { expect run_command(arguments) == CommandResult { stdout } })
+}
+
+test "cascade: GPS has two safe counts" with scenarios {
+  expected = """
+    Signals (delays are for each metre that N1 is delayed)
+          frequency  wavelength   noise  noise     delay   delay
+                MHz           m  cycles     mm  cycles/m     m/m
+      N1    1575.42      0.1903  0.0100   1.90    5.2550  1.0000
+      N2     1227.6      0.2442  0.0100   2.44    6.7440  1.6469
+      N3    1176.45      0.2548  0.0100   2.55    7.0372  1.7933
+
+    Best tradeoffs with coefficients from -10 to 10
+      N1  N2  N3  wavelength   noise    noise     delay      delay
+                           m  cycles       mm  cycles/m        m/m
+      -6   1   7     29.3052  0.0927  2717.65   24.4740   717.2159
+       4  -8   3     29.3052  0.0943  2764.65  -11.8200  -346.3884
+      -1   8  -7     29.3052  0.1068  3128.94   -0.5636   -16.5159
+       3   0  -4     14.6526  0.0500   732.63  -12.3836  -181.4522
+      -3   1   3      9.7684  0.0436   425.80   12.0904   118.1039
+       1  -7   6      7.3263  0.0927   679.41    0.2704     1.9808
+       0   1  -1      5.8610  0.0141    82.89   -0.2932    -1.7186
+       1  -6   5      3.2561  0.0787   256.39   -0.0228    -0.0744
+       0   0   1      0.2548  0.0100     2.55    7.0372     1.7933
+       0   1   0      0.2442  0.0100     2.44    6.7440     1.6469
+       1   0   0      0.1903  0.0100     1.90    5.2550     1.0000
+       4  -1  -2      0.1102  0.0458     5.05    0.2018     0.0222
+       4   0  -3      0.1081  0.0500     5.41   -0.0914    -0.0099
+    No combination within this limit is delay-free.
+
+    Recommended set, for a range known to 0.5 m and a delay known to 0.1 m
+          N1  N2  N3  wavelength   noise    noise     delay      delay   error
+                               m  cycles       mm  cycles/m        m/m  cycles
+      C1   0   1  -1      5.8610  0.0141    82.89   -0.2932    -1.7186  0.0913
+      C2   1  -7   6      7.3263  0.0927   679.41    0.2704     1.9808  0.1183
+      C3   4  -8   3     29.3052  0.0943  2764.65  -11.8200  -346.3884  1.1859
+
+    Original cycle counts
+      N1 = 27*C1 + 5*C2 - C3
+      N2 = 21*C1 + 4*C2 - C3
+      N3 = 20*C1 + 4*C2 - C3
+
+    Cascade, with each count fixed before the next
+           error   chance   so far   range   delay
+          cycles        %        %       m       m
+      C1  0.0913  99.9999  99.9999  0.1783  0.0947  safe
+      C2  0.1110  99.9993  99.9993  0.1158  0.0875  safe
+      C3  1.0668  36.0719  36.0716  0.0051  0.0036
+    Safe at 99.9%: 2 of 3.
+
+    """
+  expect_report("1575.42:0.01 1227.60:0.01 1176.45:0.01 --cascade", expected)
+}
+
+test "cascade: Galileo has four, with a beaten member" with scenarios {
+  expected = """
+    Signals (delays are for each metre that N1 is delayed)
+          frequency  wavelength   noise  noise     delay   delay
+                MHz           m  cycles     mm  cycles/m     m/m
+      N1    1575.42      0.1903  0.0105   2.00    5.2550  1.0000
+      N2    1278.75      0.2344  0.0085   2.00    6.4742  1.5178
+      N3    1207.14      0.2483  0.0081   2.00    6.8583  1.7032
+      N4    1176.45      0.2548  0.0078   2.00    7.0372  1.7933
+
+    Best tradeoffs with coefficients from -6 to 6
+      N1  N2  N3  N4  wavelength   noise   noise     delay    delay
+                               m  cycles      mm  cycles/m      m/m
+       0   1  -3   2     29.3052  0.0300  880.55   -0.0262  -0.7690
+       0   0   1  -1      9.7684  0.0112  109.85   -0.1789  -1.7477
+       2  -6  -1   5      1.9537  0.0683  133.46   -0.0075  -0.0147
+       0   0   0   1      0.2548  0.0078    2.00    7.0372   1.7933
+       0   0   1   0      0.2483  0.0081    2.00    6.8583   1.7032
+       0   1   0   0      0.2344  0.0085    2.00    6.4742   1.5178
+       1   0   0   0      0.1903  0.0105    2.00    5.2550   1.0000
+       3   3   0  -5      0.1119  0.0565    6.32    0.0018  2.0e-04
+    No combination within this limit is delay-free.
+
+    Recommended set, for a range known to 0.5 m and a delay known to 0.01 m
+          N1  N2  N3  N4  wavelength   noise    noise     delay     delay   error
+                                   m  cycles       mm  cycles/m       m/m  cycles
+      C1   0   1  -3   2     29.3052  0.0300   880.55   -0.0262   -0.7690  0.0346
+      C2  -1   4   0  -3     29.3052  0.0428  1253.38   -0.4698  -13.7663  0.0463  beaten, but completes the set
+      C3   0   0   1  -1      9.7684  0.0112   109.85   -0.1789   -1.7477  0.0524
+      C4   0   0   0   1      0.2548  0.0078     2.00    7.0372    1.7933  1.9634
+
+    Original cycle counts
+      N1 = 4*C1 - C2 + 12*C3 + C4
+      N2 = C1 + 3*C3 + C4
+      N3 = C3 + C4
+      N4 = C4
+
+    Cascade, with each count fixed before the next
+           error   chance   so far   range   delay
+          cycles        %        %       m       m
+      C1  0.0346  99.9999  99.9999  0.4348  0.0100  safe
+      C2  0.0459  99.9999  99.9999  0.4071  0.0099  safe
+      C3  0.0452  99.9999  99.9999  0.0161  0.0099  safe
+      C4  0.1277  99.9909  99.9909  0.0048  0.0031  safe
+    Safe at 99.9%: 4 of 4.
+
+    """
+  expect_report(
+    "1575.42:2mm 1278.75:2mm 1207.14:2mm 1176.45:2mm --cascade -l 6 --delay-error 0.01",
+    expected,
+  )
+}
+
+test "cascade: it's the chance so far that makes a count safe" with scenarios {
+  expected = """
+    Signals (delays are for each metre that N1 is delayed)
+          frequency  wavelength   noise  noise     delay   delay
+                MHz           m  cycles     mm  cycles/m     m/m
+      N1    1575.42      0.1903  0.0105   2.00    5.2550  1.0000
+      N2     1227.6      0.2442  0.0082   2.00    6.7440  1.6469
+
+    Best tradeoffs with coefficients from -10 to 10
+      N1  N2  wavelength   noise    noise     delay     delay
+                       m  cycles       mm  cycles/m       m/m
+      -7   9     14.6526  0.1041  1525.94   23.9104  350.3500
+       4  -5      1.8316  0.0587   107.49  -12.6997  -23.2604
+      -3   4      1.6281  0.0455    74.02   11.2107   18.2519
+       1  -1      0.8619  0.0133    11.48   -1.4889   -1.2833
+       0   1      0.2442  0.0082     2.00    6.7440    1.6469
+       1   0      0.1903  0.0105     2.00    5.2550    1.0000
+       4  -3      0.1145  0.0487     5.57    0.7883    0.0902
+       5  -4      0.1011  0.0619     6.26   -0.7007   -0.0708
+       9  -7      0.0537  0.1106     5.94    0.0876    0.0047
+    No combination within this limit is delay-free.
+
+    Recommended set, for a range known to 0.5 m and a delay known to 0.01 m
+          N1  N2  wavelength   noise    noise     delay     delay   error
+                           m  cycles       mm  cycles/m       m/m  cycles
+      C1  -7   9     14.6526  0.1041  1525.94   23.9104  350.3500  0.2630
+      C2   4  -5      1.8316  0.0587   107.49  -12.6997  -23.2604  0.3067
+
+    Original cycle counts
+      N1 = 5*C1 + 9*C2
+      N2 = 4*C1 + 7*C2
+
+    Cascade, with each count fixed before the next
+           error   chance   so far   range   delay
+          cycles        %        %       m       m
+      C1  0.2630  94.2695  94.2695  0.4958  0.0042  safe
+      C2  0.2888  91.6554  86.4031  0.0055  0.0040
+    Safe at 90%: 1 of 2.
+
+    """
+  expect_report("1575.42:2mm 1227.60:2mm --cascade --delay-error 0.01 --success 90", expected)
+}
+
+test "cascade: a delay that isn't known is a million metres" with scenarios {
+  expected = """
+    Signals (delays are for each metre that N1 is delayed)
+          frequency  wavelength   noise  noise     delay   delay
+                MHz           m  cycles     mm  cycles/m     m/m
+      N1    1575.42      0.1903  0.0105   2.00    5.2550  1.0000
+      N2     1227.6      0.2442  0.0082   2.00    6.7440  1.6469
+      N3    1176.45      0.2548  0.0078   2.00    7.0372  1.7933
+
+    Best tradeoffs with coefficients from -24 to 24
+      N1  N2   N3  wavelength   noise    noise     delay      delay
+                            m  cycles       mm  cycles/m        m/m
+       4  -8    3     29.3052  0.0813  2383.34  -11.8200  -346.3884
+      -1   8   -7     29.3052  0.0861  2524.55   -0.5636   -16.5159
+       3   0   -4     14.6526  0.0445   651.95  -12.3836  -181.4522
+      -3   1    3      9.7684  0.0402   392.64   12.0904   118.1039
+       1  -7    6      7.3263  0.0749   548.96    0.2704     1.9808
+       0   1   -1      5.8610  0.0113    66.48   -0.2932    -1.7186
+       1  -6    5      3.2561  0.0638   207.60   -0.0228    -0.0744
+       0   0    1      0.2548  0.0078     2.00    7.0372     1.7933
+       0   1    0      0.2442  0.0082     2.00    6.7440     1.6469
+       1   0    0      0.1903  0.0105     2.00    5.2550     1.0000
+       0  24  -23      0.1247  0.2669    33.28         0          0  delay-free
+       4  -1   -2      0.1102  0.0456     5.03    0.2018     0.0222
+       4   0   -3      0.1081  0.0482     5.21   -0.0914    -0.0099
+      12  -1   -8      0.0363  0.1411     5.12    0.0190    6.9e-04
+      13  -7   -3      0.0359  0.1500     5.38   -0.0038   -1.4e-04
+
+    Recommended set, for a range known to 0.02 m and a delay known to 1000000 m
+          N1  N2   N3  wavelength   noise  noise     delay     delay       error
+                                m  cycles     mm  cycles/m       m/m      cycles
+      C1   0  24  -23      0.1247  0.2669  33.28         0         0      0.3114  delay-free
+      C2  13  -7   -3      0.0359  0.1500   5.38   -0.0038  -1.4e-04   3807.9968
+      C3  12  -1   -8      0.0363  0.1411   5.12    0.0190   6.9e-04  19039.9836
+
+    Original cycle counts
+      N1 = -53*C1 - 215*C2 + 233*C3
+      N2 = -68*C1 - 276*C2 + 299*C3
+      N3 = -71*C1 - 288*C2 + 312*C3
+
+    Cascade, with each count fixed before the next
+              error   chance   so far   range         delay
+             cycles        %        %       m             m
+      C1     0.3114  89.1704  89.1704  0.0171  1000000.0000  safe
+      C2  3807.9968   0.0104   0.0093  0.0171      134.7629
+      C3     3.0398  13.0650   0.0012  0.0049        0.0033
+    Safe at 80%: 1 of 3.
+
+    """
+  expect_report(
+    "1575.42:2mm 1227.60:2mm 1176.45:2mm --cascade -l 24 --range-error 0.02 --delay-error 1000000 --success 80",
+    expected,
+  )
+}
+
+test "cascade: ties go by the coefficients, and no count after an unsafe one is safe"
+    with scenarios {
+  expected = """
+    Signals (delays are for each metre that N1 is delayed)
+          frequency  wavelength   noise  noise     delay   delay
+                MHz           m  cycles     mm  cycles/m     m/m
+      N1       1200      0.2498  0.0100   2.50    4.0028  1.0000
+      N2       1200      0.2498  0.0100   2.50    4.0028  1.0000
+
+    Best tradeoffs with coefficients from -2 to 2
+      N1  N2  wavelength   noise  noise     delay   delay
+                       m  cycles     mm  cycles/m     m/m
+       1   0      0.2498  0.0100   2.50    4.0028  1.0000
+       0   1      0.2498  0.0100   2.50    4.0028  1.0000
+    No combination within this limit is delay-free.
+
+    Recommended set, for a range known to 0.5 m and a delay known to 0.1 m
+          N1  N2  wavelength   noise  noise     delay   delay   error
+                           m  cycles     mm  cycles/m     m/m  cycles
+      C1   1   0      0.2498  0.0100   2.50    4.0028  1.0000  2.0410
+      C2   0   1      0.2498  0.0100   2.50    4.0028  1.0000  2.0410
+
+    Original cycle counts
+      N1 = C1
+      N2 = C2
+
+    Cascade, with each count fixed before the next
+           error   chance   so far   range   delay
+          cycles        %        %       m       m
+      C1  2.0410  19.3522  19.3522  0.0981  0.0981
+      C2  0.0141  99.9999  19.3522  0.0981  0.0981
+    Safe at 99.9%: 0 of 2.
+
+    """
+  expect_report("1200:0.01 1200:0.01 --cascade -l 2", expected)
+}
+
+test "cascade: a range and a delay that are known exactly stay so" with scenarios {
+  expected = """
+    Signals (delays are for each metre that N1 is delayed)
+          frequency  wavelength   noise  noise     delay   delay
+                MHz           m  cycles     mm  cycles/m     m/m
+      N1     1227.6      0.2442  0.0100   2.44    4.0948  1.0000
+      N2    1575.42      0.1903  0.0100   1.90    3.1908  0.6072
+
+    Best tradeoffs with coefficients from -3 to 3
+      N1  N2  wavelength   noise  noise     delay    delay
+                       m  cycles     mm  cycles/m      m/m
+      -1   1      0.8619  0.0141  12.19   -0.9041  -0.7792
+       1   0      0.2442  0.0100   2.44    4.0948   1.0000
+       0   1      0.1903  0.0100   1.90    3.1908   0.6072
+    No combination within this limit is delay-free.
+
+    Recommended set, for a range known to 0 m and a delay known to 0 m
+          N1  N2  wavelength   noise  noise     delay   delay   error
+                           m  cycles     mm  cycles/m     m/m  cycles
+      C1   1   0      0.2442  0.0100   2.44    4.0948  1.0000  0.0100
+      C2   0   1      0.1903  0.0100   1.90    3.1908  0.6072  0.0100
+
+    Original cycle counts
+      N1 = C1
+      N2 = C2
+
+    Cascade, with each count fixed before the next
+           error   chance   so far  range  delay
+          cycles        %        %      m      m
+      C1  0.0100  99.9999  99.9999      0      0  safe
+      C2  0.0100  99.9999  99.9999      0      0  safe
+    Safe at 99.9%: 2 of 2.
+
+    """
+  expect_report(
+    "1227.60:0.01 1575.42:0.01 --cascade -l 3 --range-error 0 --delay-error 0",
+    expected,
+  )
+}

@@ -3,7 +3,9 @@ import big { Integer }
 import printf
 import unicode { Align }
 import ./basis { Basis }
+import ./chance { Chance, Percent, safe_count, so_far }
 import ./combination { Carriers, Combination }
+import ./errors { Step }
 import ./figures { Figures, Uncertainty }
 import ./tradeoffs { is_allowed, is_beaten, is_best_list }
 import ./vector { unit }
@@ -12,6 +14,7 @@ const measure_titles: List<Text> = ["wavelength", "noise", "noise", "delay", "de
 const measure_units: List<Text> = ["m", "cycles", "mm", "cycles/m", "m/m"]
 const delay_free_note = "delay-free"
 const beaten_note = "beaten, but completes the set"
+const safe_note = "safe"
 const no_delay_free_line = "No combination within this limit is delay-free.\n"
 
 pub fn signals_section(carriers: Carriers) -> Text {
@@ -83,13 +86,16 @@ fn delay_remark(carriers: Carriers, limit: Int, tradeoffs: [Combination]) -> Tex
   if tradeoffs.any(tradeoff => tradeoff.is_delay_free()) { "" } else { no_delay_free_line }
 }
 
-// Lists the set from the least expected error to the most, and then how to convert back.
+pub type Order = by_error | as_fixed
+
+// Lists the set, and then how to convert back.
 pub fn set_section(
   carriers: Carriers,
   basis: Basis,
   limit: ProofOnly<Int>,
   tradeoffs: [Combination],
   uncertainty: Uncertainty,
+  listing: Order,
 ) -> Text {
   proved require is_best_list(carriers, limit, tradeoffs) and basis.rows.size == carriers.count()
 
@@ -97,7 +103,12 @@ pub fn set_section(
   proved require every row in basis.rows { is_allowed(carriers, limit, row) }
 
   errors = basis.rows.map(row => Figures(carriers, row).expected_error(uncertainty))
-  order = List.filled_by(errors.size, at => at).sorted_by(at => errors[at])
+  places = List.filled_by(errors.size, at => at)
+  order = match listing {
+    :by_error => places.sorted_by(at => errors[at])
+    :as_fixed => places
+  }
+
   names = [Text()] + signal_names(carriers)
   var rows: List<List<Text>> = [
     names + measure_titles + ["error"],
@@ -139,6 +150,31 @@ fn member_notes(
   }
 
   cells
+}
+
+pub fn cascade_section(steps: [Step], asked: Percent) -> Text {
+  chances = steps.map(step => Chance.of_rounding(step.error))
+  totals = so_far(chances)
+  safe = safe_count(chances, asked)
+  var rows: List<List<Text>> = [
+    ["", "error", "chance", "so far", "range", "delay"],
+    ["", "cycles", "%", "%", "m", "m"],
+  ]
+  for place, step in steps {
+    var row: List<Text> = [
+      member_name(place),
+      number_text(step.error, 4),
+      chances[place].percent_text(),
+      totals[place].percent_text(),
+      number_text(step.range, 4),
+      number_text(step.delay, 4),
+    ]
+    if place < safe { row.push(safe_note) }
+    rows.push(row)
+  }
+
+  "Cascade, with each count fixed before the next\n{table_text(rows)}"
+    + "Safe at {asked}%: {safe} of {steps.size}.\n"
 }
 
 // Writes a sum of the set's members, such as "-C1 + 4*C3".
