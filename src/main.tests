@@ -1,7 +1,7 @@
 // These tests run the real main on a simulated machine.
 import server/scenarios { CommandResult, run_command }
 import ./model { Band, Entries, Entry, Few, Unknowns, affordable_limit }
-import ./printed { check_report, evaluate, number }
+import ./printed { check_cascade, check_report, evaluate, number }
 import ./samples { SmallLimit, SmallSignals }
 
 fn with_tool(scene: fn()) { scenarios.run(main, autostart: false, scene) }
@@ -40,11 +40,15 @@ test "the report for two signals" with scenarios {
 
 const usual = Unknowns { range: 0.5, delay: 0.1 }
 
-fn run_and_check(entries: [Entry], limit: Int, unknowns: Unknowns = usual) {
+fn report_for(entries: [Entry], limit: Int, unknowns: Unknowns, more: Str = "") -> Text {
   options = "--limit {limit} --range-error {unknowns.range} --delay-error {unknowns.delay}"
-  result = run_command("{entries.map(entry => entry.typed()).join(" ")} {options}")
+  result = run_command("{entries.map(entry => entry.typed()).join(" ")} {options}{more}")
   expect result.exit_code == 0 and result.stderr == ""
-  check_report(result.stdout, entries, limit, unknowns)
+  result.stdout
+}
+
+fn run_and_check(entries: [Entry], limit: Int, unknowns: Unknowns = usual) {
+  check_report(report_for(entries, limit, unknowns), entries, limit, unknowns)
 }
 
 test "the printed report agrees with the model" (
@@ -201,6 +205,23 @@ test "a large search is announced, and still done" with scenarios {
     expect result.exit_code == 0 and result.stdout.contains("0  delay-free")
     expect result.stderr
       == "carriers: this search may take very long; a lower --limit is much quicker\n"
+  })
+}
+
+test "the printed cascade agrees with the model" (
+  entries: Entries,
+  reach: Few,
+  range: Few,
+  delay: Few,
+  success: Few,
+) with scenarios {
+  metres = [0.0, 0.01, 0.5, 1e6]
+  unknowns = Unknowns { range: metres[range - 1], delay: metres[delay - 1] }
+  limit = affordable_limit(entries, reach)
+  percent = [0.5, 30.0, 90.0, 99.9999][success - 1]
+  with_tool(() => {
+    output = report_for(entries, limit, unknowns, " --cascade --success {percent}")
+    check_cascade(output, entries, limit, unknowns, percent)
   })
 }
 

@@ -1,4 +1,5 @@
 // Reads the printed report back, and compares it with the model.
+import ./cascade_model { Errors, chance_of, errors_of, expected_cascade }
 import ./model { Entry, Exact, Unknowns, alone, candidates, determinant, exact, subsets, unbeaten }
 
 const no_delay_free_line = "No combination within this limit is delay-free."
@@ -80,13 +81,10 @@ fn check_set(lines: [Str], entries: [Entry], unknowns: Unknowns, all: [Exact]) -
     cells = words[entries.size + 1..]
     check_figures(cells, entries, member)
     expect shows(cells[5], member.error(entries[0], unknowns), 4)
-    if is_beaten(member, all) {
-      expect cells[6..].join(" ") == "beaten, but completes the set"
-      expect member.coefficients.sum(k => k.abs()) == 1  // It's an original signal.
-    } else {
-      expect cells[6..].join(" ") == if member.is_delay_free() { "delay-free" } else { "" }
-    }
-
+    var notes = List<Str>()
+    if member.is_delay_free() { notes.push("delay-free") }
+    if is_beaten(member, all) { notes.push("beaten, but completes the set") }
+    expect cells[6..].join(" ") == notes.join(" ")
     members.push(member)
   }
 
@@ -99,6 +97,10 @@ fn is_beaten(member: Exact, all: [Exact]) -> Bool { all.any(rival => rival.beats
 // that it drops, it has to take in one that's no better.
 fn check_choice(members: [Exact], entries: [Entry], unknowns: Unknowns, all: [Exact]) {
   first = entries[0]
+  for member in members {
+    // Only an original signal may be beaten.
+    if is_beaten(member, all) { expect member.coefficients.sum(k => k.abs()) == 1 }
+  }
 
   // The program rounds differently, so errors that agree to 14 digits count as a tie.
   errors = members.map(member => member.error(first, unknowns) * (1.0 - 1e-14))
@@ -153,4 +155,45 @@ pub fn check_report(report: Str, entries: [Entry], limit: Int, unknowns: Unknown
   members = check_set(sections[2], entries, unknowns, all)
   check_choice(members, entries, unknowns, all)
   check_formulas(sections[3], members)
+}
+
+// Whether a cell is the chance as a percentage, rounded down to four decimals and short of 100.
+fn shows_chance(cell: Str, chance: F64) -> Bool {
+  (whole, some(part)) = cell.cut('.') else return false
+  millionths = F64(number("{whole}{part}"))
+  slack = 1e-5  // Simpson's rule is a little off.
+  part.size == 4 and millionths < 1e6 and -slack <= chance * 1e6 - millionths < 1.0 + slack
+}
+
+fn check_steps(lines: [Str], errors: Errors, members: [List<Int>], percent: F64) {
+  expect lines.size == 4 + members.size
+  var so_far = 1.0, safe = 0
+  for place, member in members {
+    cells = lines[3 + place].words().list()
+    error = errors.deviation(member, members[..place])
+    so_far *= chance_of(error)
+    expect cells[0] == "C{place + 1}" and shows(cells[1], error, 4)
+    expect shows_chance(cells[2], chance_of(error)) and shows_chance(cells[3], so_far)
+    expect shows(cells[4], errors.range(members[..=place]), 4)
+    expect shows(cells[5], errors.delay(members[..=place]), 4)
+    is_safe = so_far * 100.0 >= percent
+    expect cells[6..].join(" ") == if is_safe { "safe" } else { "" }
+    if is_safe { safe += 1 }
+  }
+
+  expect lines[3 + members.size] == "Safe at {percent}%: {safe} of {members.size}."
+}
+
+pub fn check_cascade(report: Str, entries: [Entry], limit: Int, unknowns: Unknowns, percent: F64) {
+  sections = report.split_text("\n\n").map(section => section.lines())
+  expect sections.size == 5
+  all = candidates(entries, limit)
+  check_signals(sections[0], entries)
+  check_tradeoffs(sections[1], entries, limit, all)
+  members = check_set(sections[2], entries, unknowns, all)
+  check_formulas(sections[3], members)
+  errors = errors_of(entries, unknowns)
+  rows = members.map(member => copy member.coefficients)
+  expect rows == expected_cascade(errors, all)
+  check_steps(sections[4], errors, rows, percent)
 }
