@@ -44,7 +44,7 @@ fn main() -> u8 {
     signals.push(signal)
   }
 
-  if may_be_slow(signals.size, options.limit) {
+  if may_be_slow(signals.size, options.limit, options.cascade) {
     io.print_error("carriers: this search may take very long; a lower --limit is much quicker")
   }
 

@@ -135,12 +135,13 @@ pub fn best_tradeoffs(carriers: Carriers, limit: Limit) -> List<Combination> {
 }
 
 // The search has to look along the plane where the frequency is zero, so at worst its work grows as
-// that plane does. Below this size it took a few seconds at most.
-pub fn may_be_slow(signal_count: Size, limit: Limit) -> Bool {
+// that plane does. Below this size it took a few seconds at most. A cascade's last step looks along
+// the whole of such a plane, so it's slow sooner.
+pub fn may_be_slow(signal_count: Size, limit: Limit, is_cascade: Bool = false) -> Bool {
   require signal_count > 0
 
   plane = (2 * limit + 1).checked_pow(signal_count - 1) else return true
-  plane > 5_000_000
+  plane > if is_cascade { 500_000 } else { 5_000_000 }
 }
 
 fn put_in_order(edit found: List<Combination>) {

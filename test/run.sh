@@ -40,6 +40,26 @@ expect_line '^ N13 = '
 expect_exit 0 9e12:9e9 0.000001:0.000001mm --limit 1000 --range-error 1e308 --delay-error 1e308
 expect_line '^ N2 = '
 
+# A cascade at the sizes that have to be quick, with the range and the delay known or not.
+for unknowns in '' '--range-error 0 --delay-error 1000000' \
+  '--range-error 1000000 --delay-error 1000000'; do
+  for search in '--limit 100' '1278.75:2mm --limit 20' '1278.75:2mm 1191.795:1mm --limit 10'; do
+    expect_exit 0 1575.42:2mm 1176.45:2mm 1207.14:2mm $search $unknowns --cascade
+    expect_line '^Safe at 99.9%: '
+    [ ! -s err ] || { echo "$search: $(cat err)"; exit 1; }
+  done
+done
+
+# A larger one is announced, and still done.
+expect_exit 0 1575.42:0.01 1227.60:0.01 1176.45:0.01 --limit 400 --cascade
+expect_line '^Safe at 99.9%: 2 of 3'
+grep -q 'may take very long' err || { echo "expected a warning"; exit 1; }
+
+# A cascade at the ends of every range.
+expect_exit 0 9e12:9e9 0.000001:0.000001mm --limit 1000 --range-error 1e308 --delay-error 1e308 \
+  --cascade
+expect_line '^Safe at 99.9%: 0 of 2'
+
 expect_exit 2 1575.42
 expect_exit 0 --help
 expect_line '^usage: carriers'
