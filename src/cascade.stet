@@ -1,40 +1,89 @@
 // Picks a set whose counts are to be fixed one after another.
-import ./basis { Basis, Draft }
-import ./combination { Carriers, Combination }
+part proofs/cascade
+
+import big { Integer }
+import ./basis { Basis, Draft, members_are_not_enough }
+import ./combination { Carriers }
 import ./covariance { Covariance }
-import ./errors { count_errors }
-import ./figures { Uncertainty }
 import ./member { Pool, best_member }
-import ./tradeoffs { Limit }
+import ./tradeoffs { is_allowed }
 
 // Returns the members in the order of fixing. Each has the least step error of all the combinations
 // with which the set can still be completed.
-pub fn plan_cascade(
-  carriers: Carriers,
-  limit: Limit,
-  tradeoffs: [Combination],
-  uncertainty: Uncertainty,
-) -> Basis {
-  pool = Pool {
-    carriers,
-    limit,
-    listed: tradeoffs.map(tradeoff => copy tradeoff.coefficients),
-    errors: count_errors(carriers, uncertainty),
-  }
+pub fn plan_cascade(pool: Pool) -> Basis {
+  proved require pool.errors.entries.size == pool.carriers.count()
+  claim is_within(result, pool.carriers, pool.limit)
+  claim every place in 0..pool.carriers.count() { is_best_at(pool, result.rows, place) }
+  claim terminates
 
-  signals = Basis(carriers.count())
-  complete(pool, Draft(signals), pool.errors) else panic("the signals themselves make a set")
+  signals = Basis(pool.carriers.count())
+  found = complete(pool, Draft(signals), pool.errors, proof_only(Factor { value: 1 }))
+
+  // There's always a set, so this never panics.
+  prove is_within(signals, pool.carriers, pool.limit) and found is not none
+  found else panic("the signals themselves make a set")
+}
+
+// The set has a member for each signal, and each is within the limit and has a wavelength.
+pub spec fn is_within(set: Basis, carriers: Carriers, limit: Int) -> Bool {
+  set.rows.size == carriers.count() and every row in set.rows { is_allowed(carriers, limit, row) }
+}
+
+// Of all the sets that have the members before this place, none has a further member with a smaller
+// step error than this one's, or one that would win a tie with it.
+spec fn is_best_at(pool: Pool, members: [List<Int>], place: Int) -> Bool {
+  chosen = members.get(place) else return false
+  fixed = members[..place]
+  every other: Basis {
+    if is_within(other, pool.carriers, pool.limit) and fixed.all(row => other.rows.has(row)) {
+      every rival in other.rows {
+        fixed.has(rival)
+          or not pool.prefers(
+            rival,
+            pool.errors.after(fixed, rival, rival),
+            chosen,
+            pool.errors.after(fixed, chosen, chosen),
+          )
+      }
+    }
+  }
 }
 
 // `errors` is what's left once the draft's members are fixed. A draft can always be completed, but
 // perhaps only from beyond the limit, and then the member that led there is ruled out.
-fn complete(pool: Pool, draft: Draft, errors: Covariance) -> Basis? {
+fn complete(pool: Pool, draft: Draft, errors: Covariance, factor: ProofOnly<Factor>) -> Basis? {
+  proved require draft.columns.size == pool.carriers.count()
+  proved require every row in draft.members { is_allowed(pool.carriers, pool.limit, row) }
+  proved require is_left(errors, factor.value, pool, draft.members)
+  decreases draft.open_places()
+  claim if result is some(set) {
+    is_within(set, pool.carriers, pool.limit)
+      and set.rows[..draft.members.size] == draft.members
+      and every place in draft.members.size..set.rows.size { is_best_at(pool, set.rows, place) }
+  }
+
+  claim every other: Basis {
+    if is_within(other, pool.carriers, pool.limit) and other.extends(draft) { result is not none }
+  }
+
   if draft.open_places() == 0 { return draft.finish() }
+  proof members_are_not_enough(draft)
   var ruled_out = List<List<Int>>()
   loop {
+    decreases all_rows(pool.limit, draft.columns.size).count(each => not ruled_out.has(each))
+    invariant are_dead_ends(pool, draft, ruled_out)
+
     row = try best_member(pool, draft, errors, ruled_out)
     larger = draft.with_member(row) else panic("the search only finds members that fit")
-    if complete(pool, larger, errors.given(row).0) is some(set) { return set }
+    (left, common) = errors.given(row)
+    proof still_left(pool, draft.members, errors, factor, row, left, common)
+    spec next = Factor { value: factor.value * factor.value * common.value() }
+    if complete(pool, larger, left, proof_only(next)) is some(set) {
+      proof best_of_the_rest(pool, draft, errors, factor, ruled_out, set.rows)
+      return set
+    }
+
+    proof one_fewer(pool.limit, ruled_out, row)
     ruled_out.push(row)
   }
 }

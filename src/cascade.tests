@@ -1,13 +1,13 @@
-import big { Integer }
 import ./cascade_model { Errors, errors_of, expected_cascade }
+import ./figures { Uncertainty }
 import ./model { Band, Entries, Entry, Few, Unknowns, affordable_limit, candidates }
 import ./samples { carriers_of }
-import ./tradeoffs { best_tradeoffs }
+import ./tradeoffs { Limit, best_tradeoffs }
 
 fn planned(signals: Str, limit: Limit, range: F64, delay: F64) -> List<List<Int>> {
   carriers = carriers_of(signals)
   uncertainty = Uncertainty { range, first_delay: delay }
-  plan_cascade(carriers, limit, best_tradeoffs(carriers, limit), uncertainty).rows
+  plan_cascade(Pool(carriers, limit, best_tradeoffs(carriers, limit), uncertainty)).rows
 }
 
 fn check(entries: [Entry], limit: Limit, range: F64, delay: F64) {
@@ -50,11 +50,10 @@ test "a member is passed over if the set couldn't then be completed within the l
   carriers = carriers_of(entries.map(entry => entry.typed()).join(" "))
   listed = best_tradeoffs(carriers, 3).map(tradeoff => copy tradeoff.coefficients)
   pool = Pool { carriers, limit: 3, listed, errors }
-  set = complete(pool, Draft(Basis(5)), errors) else panic("there's always a set")
+  set = plan_cascade(pool)
   expect set.rows[..3] == tempting[..3] and set.rows[3] != tempting[3]
   table = Errors { table: errors.entries, scale: Integer.from_int(1) }
   expect set.rows == expected_cascade(table, candidates(entries, 3))
 
-  wider = complete(Pool { ..pool, limit: 4 }, Draft(Basis(5)), errors) else panic("and here")
-  expect wider.rows[..4] == tempting
+  expect plan_cascade(Pool { ..pool, limit: 4 }).rows[..4] == tempting
 }

@@ -13,6 +13,8 @@ pub fn Chance.of_rounding(error: F64) -> Chance {
 
 // The chance of each step and all before it together.
 pub fn so_far(chances: [Chance]) -> List<Chance> {
+  claim result.size == chances.size
+
   var totals = List<Chance>(), total = Chance { right: 1.0, wrong: 0.0 }
   for next in chances {
     total = Chance {
@@ -76,5 +78,9 @@ fn Percent.accepted_risk(self) -> F64 {
 
 // How many of the first steps are safe, given each one's own chance.
 pub fn safe_count(chances: [Chance], asked: Percent) -> Size {
+  claim result <= chances.size
+  claim every place in 0..result { asked.is_reached_by(so_far(chances)[place]) }
+  claim result == chances.size or not asked.is_reached_by(so_far(chances)[result])
+
   so_far(chances).find_where(total => not asked.is_reached_by(total)) else chances.size
 }

@@ -11,6 +11,8 @@ import ./vector { unit }
 data Sources { each: List<List<Integer>>, scale: Integer }
 
 fn Sources.new(carriers: Carriers, uncertainty: Uncertainty) -> Sources {
+  claim every source in result.each { source.size == carriers.count() + 2 }
+
   (range, range_scale) = as_fraction(uncertainty.range)
   (delay, delay_scale) = as_fraction(uncertainty.first_delay)
   noise_factor = range_scale.mul(delay_scale).mul(carriers.delay_scale)
@@ -46,6 +48,8 @@ fn as_fraction(metres: F64) -> (Integer, Integer) {
 
 // The errors in the signals' counts, before any is fixed.
 pub fn count_errors(carriers: Carriers, uncertainty: Uncertainty) -> Covariance {
+  claim result.entries.size == carriers.count()
+
   count = carriers.count()
   Covariance(count, Sources(carriers, uncertainty).each.map(source => copy source[..count]))
 }

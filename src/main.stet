@@ -5,10 +5,12 @@ import ./chance { Percent }
 import ./combination { Carriers }
 import ./errors { steps }
 import ./figures { Metres, Uncertainty }
+import ./member { Pool }
 import ./recommend { recommend }
 import ./report
 import ./signal { Signal }
-import ./tradeoffs { Limit, best_tradeoffs, may_be_slow }
+import ./tradeoffs { Limit, best_tradeoffs, is_allowed, may_be_slow }
+import ./vector { dot_unit, is_unit }
 
 // Finds whole-number combinations of navigation signals that lengthen the wavelength or cancel
 // atmospheric delay. Each SIGNAL is MHZ:NOISE, with the noise in cycles (1575.42:0.01) or in
@@ -63,9 +65,15 @@ fn analyse(carriers: Carriers, options: Options) -> Text {
   tradeoffs = best_tradeoffs(carriers, options.limit)
   uncertainty = Uncertainty { range: options.range_error, first_delay: options.delay_error }
   (basis, order) = if options.cascade {
-    (plan_cascade(carriers, options.limit, tradeoffs, uncertainty), report.Order.as_fixed)
+    (plan_cascade(Pool(carriers, options.limit, tradeoffs, uncertainty)), report.Order.as_fixed)
   } else {
     (recommend(carriers, tradeoffs, uncertainty), report.Order.by_error)
+  }
+
+  prove every row in basis.rows { is_allowed(carriers, options.limit, row) } by {
+    if row.find(1) is some(index) and row.size == carriers.count() and is_unit(row, index) {
+      dot_unit(row, carriers.lanes, index)
+    }
   }
 
   var sections: List<Text> = [

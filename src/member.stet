@@ -2,12 +2,17 @@
 //
 // The search chooses one coefficient after another, and turns back once those that are chosen
 // already make the step error larger than the best so far.
+part proofs/member
+
 import big { Integer }
-import ./basis { Draft }
-import ./combination { Carriers }
+import ./basis { Draft, last_share_is_one }
+import ./combination { Carriers, Combination }
 import ./covariance { Covariance }
-import ./squares { Squares }
-import ./tradeoffs { Limit }
+import ./errors { count_errors }
+import ./figures { Uncertainty }
+import ./squares { Square, Squares, first_terms_bound, grows_outwards, total }
+import ./tradeoffs { Limit, is_allowed }
+import ./vector { dot, values }
 
 // The combinations that members are chosen from, and what settles a tie between them.
 pub data Pool {
@@ -15,6 +20,32 @@ pub data Pool {
   limit: Limit,
   listed: List<List<Int>>,
   errors: Covariance,  // before any count is fixed
+}
+
+pub fn Pool.new(
+  carriers: Carriers,
+  limit: Limit,
+  tradeoffs: [Combination],
+  uncertainty: Uncertainty,
+) -> Pool {
+  Pool {
+    carriers,
+    limit,
+    listed: tradeoffs.map(tradeoff => copy tradeoff.coefficients),
+    errors: count_errors(carriers, uncertainty),
+  }
+}
+
+// Whether `a` would be chosen over `b`, if their step errors were equal.
+pub spec fn Pool.wins_tie(self, a: [Int], b: [Int]) -> Bool {
+  if @listed.has(a) != @listed.has(b) { return @listed.has(a) }
+  (a_alone, b_alone) = (@errors.between(a, a), @errors.between(b, b))
+  a_alone < b_alone or (a_alone == b_alone and a > b)
+}
+
+// Whether `a` would be chosen over `b`, given the squares of their step errors in any one unit.
+pub spec fn Pool.prefers(self, a: [Int], a_step: Int, b: [Int], b_step: Int) -> Bool {
+  a_step < b_step or (a_step == b_step and @wins_tie(a, b))
 }
 
 // `step` and `alone` are variances, with and without the earlier members' counts.
@@ -29,12 +60,11 @@ fn Candidate.precedes(self, other: Candidate) -> Bool {
 }
 
 data Search {
-  pool: read Pool,
-  draft: read Draft,
-  ruled_out: [List<Int>],
-  squares: Squares,
-  ceiling: Integer?,  // the largest step that could still win
-  best: Candidate?,
+  pool: Pool,
+  draft: Draft,
+  ruled_out: List<List<Int>>,
+  terms: List<Square>,
+  ceiling: Integer?,  // nothing that the draft could take has a larger step
 }
 
 // The best combination that the draft can take, apart from those that are ruled out. `errors` is
@@ -45,42 +75,108 @@ pub fn best_member(
   errors: Covariance,
   ruled_out: [List<Int>],
 ) -> List<Int>? {
+  proved require draft.open_places() > 0 and draft.columns.size == pool.carriers.count()
+  proved require errors.entries.size == draft.columns.size
+  claim if result is some(row) {
+    is_allowed(pool.carriers, pool.limit, row) and not ruled_out.has(row)
+  }
+
+  claim every other: List<Int> {
+    if is_allowed(pool.carriers, pool.limit, other)
+        and draft.could_take(other)
+        and not ruled_out.has(other) {
+      result is some(row)
+        and not pool.prefers(other, errors.between(other, other), row, errors.between(row, row))
+    }
+  }
+
   squares = Squares(errors)
   ceiling = if is_last_step(draft, errors) { some(copy squares.scale) } else { none }
-  var search = Search { pool, draft, ruled_out, squares, ceiling, best: none }
-  _ = search.explore([], Integer.from_int(0))
-  search.best.map(best => copy best.row)
+  search = Search { pool, draft, ruled_out, terms: copy squares.terms, ceiling }
+  var best: Candidate? = none
+  _ = search.explore([], Integer.from_int(0), edit best)
+  (try best).row
 }
 
 // With one place open, the only error left is that place's, and whatever can fill it has a variance
 // of 1. Few rows can, so without that ceiling the search would try most of the others.
 fn is_last_step(draft: Draft, errors: Covariance) -> Bool {
-  draft.open_places() == 1
-    and errors == Covariance(draft.columns.size, draft.columns[draft.members.size..])
+  claim every row: List<Int> {
+    if result and row.size == draft.columns.size and draft.could_take(row) {
+      errors.between(row, row) == 1
+    }
+  }
+
+  if draft.open_places() != 1 { return false }
+  last = draft.columns[draft.members.size]
+  prove every row: List<Int> {
+    if row.size == draft.columns.size and draft.could_take(row) { dot(row, values(last)) is 1 | -1 }
+  } by {
+    last_share_is_one(draft, row)
+  }
+
+  errors == Covariance(draft.columns.size, [last])
+}
+
+fn Search.is_too_large(self, step: Integer, best: Candidate?) -> Bool {
+  if best is some(rival) { return step.compare(rival.step) > 0 }
+  @ceiling is some(ceiling) and step.compare(ceiling) > 0
 }
 
 // Tries the rows that begin with `start`, whose terms add up to `step`. Returns false if that's
 // already too much.
-fn Search.explore(edit self, start: [Int], step: Integer) -> Bool {
-  if @ceiling is some(ceiling) and step.compare(ceiling) > 0 { return false }
-  if start.size == @squares.terms.size {
-    @consider(start, step)
+fn Search.explore(self, start: [Int], step: Integer, edit best: Candidate?) -> Bool {
+  proved require @is_sound() and @is_true(best) and @is_start(start, step.value())
+  decreases @terms.size - start.size
+  claim @is_true(best)
+  claim every row: List<Int> {
+    if @is_settled(row, old best) or @begins(row, start) { @is_settled(row, best) }
+  }
+
+  claim every row: List<Int> {
+    if not result and total(@terms, row) >= step.value() { @is_settled(row, best) }
+  }
+
+  if @is_too_large(step, best) {
+    prove every row: List<Int> {
+      if @begins(row, start) { total(@terms, row) >= step.value() }
+    } by {
+      first_terms_bound(@terms, start.size, row)
+    }
+
+    return false
+  }
+
+  if start.size == @terms.size {
+    @consider(start, step, edit best)
     return true
   }
 
   // The next coefficient works outwards from where it adds the least, on both sides in turn.
-  term = copy @squares.terms[start.size]
+  term = @terms[start.size]
   offset = term.offset(start)
   limit = @pool.limit
   var below = term.turning_point(offset, limit), above = below + 1
   while below >= -limit or above <= limit {
+    decreases below - above + 2 * limit + 2
+    invariant -limit - 1 <= below <= limit and -limit <= above <= limit + 1 and @is_true(best)
+    invariant below < -limit or term.is_falling(offset.value(), below)
+    invariant above > limit or term.is_rising(offset.value(), above)
+    invariant every row: List<Int> {
+      if @is_settled(row, old best) or (@begins(row, start) and below < row[start.size] < above) {
+        @is_settled(row, best)
+      }
+    }
+
     if below >= -limit {
-      is_near = @explore(start + [below], step.add(term.at(offset, below)))
+      proof one_further(self, start, step.value(), below)
+      is_near = @explore(start + [below], step.add(term.at(offset, below)), edit best)
       below = if is_near { below - 1 } else { -limit - 1 }
     }
 
     if above <= limit {
-      is_near = @explore(start + [above], step.add(term.at(offset, above)))
+      proof one_further(self, start, step.value(), above)
+      is_near = @explore(start + [above], step.add(term.at(offset, above)), edit best)
       above = if is_near { above + 1 } else { limit + 1 }
     }
   }
@@ -88,7 +184,14 @@ fn Search.explore(edit self, start: [Int], step: Integer) -> Bool {
   true
 }
 
-fn Search.consider(edit self, row: [Int], step: Integer) {
+fn Search.consider(self, row: [Int], step: Integer, edit best: Candidate?) {
+  proved require @is_sound() and @is_true(best)
+  proved require @is_start(row, step.value()) and row.size == @terms.size
+  claim @is_true(best)
+  claim every other: List<Int> {
+    if @is_settled(other, old best) or other == row { @is_settled(other, best) }
+  }
+
   if @pool.carriers.lane(row) <= 0 or @ruled_out.has(row) { return }
   candidate = Candidate {
     row,
@@ -97,8 +200,6 @@ fn Search.consider(edit self, row: [Int], step: Integer) {
     alone: @pool.errors.variance(row),
   }
 
-  if @best is some(best) and not candidate.precedes(best) { return }
-  if @draft.with_member(row) is none { return }
-  @ceiling = copy step
-  @best = candidate
+  if best is some(rival) and not candidate.precedes(rival) { return }
+  if @draft.with_member(row) is not none { best = candidate }
 }

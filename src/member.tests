@@ -1,6 +1,4 @@
 import ./basis { Basis }
-import ./errors { count_errors }
-import ./figures { Uncertainty }
 import ./samples { carriers_of, gps }
 
 fn pool_of(carriers: Carriers, limit: Limit, listed: [List<Int>] = []) -> Pool {

@@ -1,0 +1,176 @@
+// Why the member that's best by the errors that are left has the least step error.
+part of cascade
+
+// It may need more than 64 bits.
+spec data Factor { value: Int }
+
+// `errors` is what's left of the pool's once those rows are fixed, but for a positive factor.
+spec fn is_left(errors: Covariance, factor: Int, pool: Pool, fixed: [List<Int>]) -> Bool {
+  factor > 0 and errors.entries.size == pool.carriers.count() and every a: List<Int> {
+    every b: List<Int> {
+      if errors.covers(a) and errors.covers(b) {
+        errors.between(a, b) * factor == pool.errors.after(fixed, a, b)
+      }
+    }
+  }
+}
+
+// No set within the limit has the draft's members and one of these rows.
+spec fn are_dead_ends(pool: Pool, draft: Draft, rows: [List<Int>]) -> Bool {
+  every other: Basis {
+    if is_within(other, pool.carriers, pool.limit) and other.extends(draft) {
+      every row in rows { not other.rows.has(row) }
+    }
+  }
+}
+
+proof fn still_left(
+  pool: Pool,
+  fixed: [List<Int>],
+  errors: Covariance,
+  before: Factor,
+  row: List<Int>,
+  left: Covariance,
+  divisor: Integer,
+) {
+  spec factor = before.value
+  spec common = divisor.value()
+
+  require is_left(errors, factor, pool, fixed), errors.covers(row)
+  require common > 0, left.entries.size == errors.entries.size
+  require every a: List<Int> {
+    every b: List<Int> {
+      if errors.covers(a) and errors.covers(b) {
+        left.between(a, b) * common
+          == errors.between(row, row) * errors.between(a, b)
+            - errors.between(a, row) * errors.between(b, row)
+      }
+    }
+  }
+
+  claim is_left(left, factor * factor * common, pool, fixed + [row])
+
+  prove every a: List<Int> {
+    every b: List<Int> {
+      if errors.covers(a) and errors.covers(b) {
+        left.between(a, b) * (factor * factor * common) == pool.errors.after(fixed + [row], a, b)
+      }
+    }
+  } by {
+    prove (fixed + [row])[..fixed.size] == fixed
+    prove pool.errors.after(fixed + [row], a, b)
+      == pool.errors.after(fixed, row, row) * pool.errors.after(fixed, a, b)
+        - pool.errors.after(fixed, a, row) * pool.errors.after(fixed, b, row)
+    prove errors.between(row, row) * factor == pool.errors.after(fixed, row, row)
+    prove errors.between(a, b) * factor == pool.errors.after(fixed, a, b)
+    prove errors.between(a, row) * factor == pool.errors.after(fixed, a, row)
+    prove errors.between(b, row) * factor == pool.errors.after(fixed, b, row)
+    products_scale(
+      left.between(a, b),
+      common,
+      factor,
+      errors.between(row, row),
+      errors.between(a, b),
+      errors.between(a, row),
+      errors.between(b, row),
+    )
+  }
+}
+
+proof fn products_scale(left: Int, common: Int, factor: Int, w: Int, x: Int, y: Int, z: Int) {
+  require left * common == w * x - y * z
+  claim left * (factor * factor * common)
+    == (w * factor) * (x * factor) - (y * factor) * (z * factor)
+}
+
+proof fn best_of_the_rest(
+  pool: Pool,
+  draft: Draft,
+  errors: Covariance,
+  factor: Factor,
+  ruled_out: [List<Int>],
+  members: [List<Int>],
+) {
+  spec place = draft.members.size
+
+  require place < members.size, members[..place] == draft.members, errors.covers(members[place])
+  require draft.columns.size == pool.carriers.count()
+  require is_left(errors, factor.value, pool, draft.members), are_dead_ends(pool, draft, ruled_out)
+
+  spec row = members[place]
+
+  require every other: List<Int> {
+    if is_allowed(pool.carriers, pool.limit, other)
+        and draft.could_take(other)
+        and not ruled_out.has(other) {
+      not pool.prefers(other, errors.between(other, other), row, errors.between(row, row))
+    }
+  }
+
+  claim is_best_at(pool, members, place)
+
+  spec fixed = draft.members
+  prove every other: Basis {
+    if is_within(other, pool.carriers, pool.limit) and other.extends(draft) {
+      every rival in other.rows {
+        fixed.has(rival)
+          or not pool.prefers(
+            rival,
+            pool.errors.after(fixed, rival, rival),
+            row,
+            pool.errors.after(fixed, row, row),
+          )
+      }
+    }
+  } by {
+    prove every rival in other.rows {
+      if not fixed.has(rival) {
+        not pool.prefers(
+          rival,
+          pool.errors.after(fixed, rival, rival),
+          row,
+          pool.errors.after(fixed, row, row),
+        )
+      }
+    } by {
+      prove draft.could_take(rival) and not ruled_out.has(rival)
+      prove errors.between(rival, rival) * factor.value == pool.errors.after(fixed, rival, rival)
+      prove errors.between(row, row) * factor.value == pool.errors.after(fixed, row, row)
+      order_is_kept(errors.between(rival, rival), errors.between(row, row), factor.value)
+    }
+  }
+}
+
+proof fn order_is_kept(a: Int, b: Int, factor: Int) {
+  require factor > 0
+  claim (a < b) == (a * factor < b * factor) and (a == b) == (a * factor == b * factor)
+}
+
+// Every row of this size that's within the limit.
+spec fn all_rows(limit: Int, size: Int) -> [List<Int>] {
+  if size <= 0 { return [[]] }
+  all_rows(limit, size - 1)
+    .flat_map(start => range_list(-limit, limit + 1).map(last => start + [last]))
+}
+
+proof fn is_among_all_rows(limit: Int, row: [Int]) {
+  require every coefficient in row { -limit <= coefficient <= limit }
+  claim all_rows(limit, row.size).has(row)
+
+  if row.last() is some(last) {
+    spec start = row[..row.size - 1]
+    is_among_all_rows(limit, start)
+    prove range_list(-limit, limit + 1).map(each => start + [each])[last + limit] == row
+  }
+}
+
+// There are only so many rows to rule out.
+proof fn one_fewer(limit: Int, ruled_out: [List<Int>], row: List<Int>) {
+  require not ruled_out.has(row), every coefficient in row { -limit <= coefficient <= limit }
+
+  spec all = all_rows(limit, row.size)
+  claim all.count(each => not (ruled_out + [row]).has(each))
+    < all.count(each => not ruled_out.has(each))
+
+  is_among_all_rows(limit, row)
+}
