@@ -71,6 +71,8 @@ fn complete(pool: Pool, draft: Draft, errors: Covariance, factor: ProofOnly<Fact
   var ruled_out = List<List<Int>>()
   loop {
     decreases all_rows(pool.limit, draft.columns.size).count(each => not ruled_out.has(each))
+
+    // Ruling those out loses no set.
     invariant are_dead_ends(pool, draft, ruled_out)
 
     row = try best_member(pool, draft, errors, ruled_out)

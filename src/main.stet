@@ -70,6 +70,7 @@ fn analyse(carriers: Carriers, options: Options) -> Text {
     (recommend(carriers, tradeoffs, uncertainty), report.Order.by_error)
   }
 
+  // An original signal is within any limit, and has a wavelength.
   prove every row in basis.rows { is_allowed(carriers, options.limit, row) } by {
     if row.find(1) is some(index) and row.size == carriers.count() and is_unit(row, index) {
       dot_unit(row, carriers.lanes, index)

@@ -49,38 +49,6 @@ proof fn still_left(
   }
 
   claim is_left(left, factor * factor * common, pool, fixed + [row])
-
-  prove every a: List<Int> {
-    every b: List<Int> {
-      if errors.covers(a) and errors.covers(b) {
-        left.between(a, b) * (factor * factor * common) == pool.errors.after(fixed + [row], a, b)
-      }
-    }
-  } by {
-    prove (fixed + [row])[..fixed.size] == fixed
-    prove pool.errors.after(fixed + [row], a, b)
-      == pool.errors.after(fixed, row, row) * pool.errors.after(fixed, a, b)
-        - pool.errors.after(fixed, a, row) * pool.errors.after(fixed, b, row)
-    prove errors.between(row, row) * factor == pool.errors.after(fixed, row, row)
-    prove errors.between(a, b) * factor == pool.errors.after(fixed, a, b)
-    prove errors.between(a, row) * factor == pool.errors.after(fixed, a, row)
-    prove errors.between(b, row) * factor == pool.errors.after(fixed, b, row)
-    products_scale(
-      left.between(a, b),
-      common,
-      factor,
-      errors.between(row, row),
-      errors.between(a, b),
-      errors.between(a, row),
-      errors.between(b, row),
-    )
-  }
-}
-
-proof fn products_scale(left: Int, common: Int, factor: Int, w: Int, x: Int, y: Int, z: Int) {
-  require left * common == w * x - y * z
-  claim left * (factor * factor * common)
-    == (w * factor) * (x * factor) - (y * factor) * (z * factor)
 }
 
 proof fn best_of_the_rest(
@@ -122,28 +90,7 @@ proof fn best_of_the_rest(
           )
       }
     }
-  } by {
-    prove every rival in other.rows {
-      if not fixed.has(rival) {
-        not pool.prefers(
-          rival,
-          pool.errors.after(fixed, rival, rival),
-          row,
-          pool.errors.after(fixed, row, row),
-        )
-      }
-    } by {
-      prove draft.could_take(rival) and not ruled_out.has(rival)
-      prove errors.between(rival, rival) * factor.value == pool.errors.after(fixed, rival, rival)
-      prove errors.between(row, row) * factor.value == pool.errors.after(fixed, row, row)
-      order_is_kept(errors.between(rival, rival), errors.between(row, row), factor.value)
-    }
   }
-}
-
-proof fn order_is_kept(a: Int, b: Int, factor: Int) {
-  require factor > 0
-  claim (a < b) == (a * factor < b * factor) and (a == b) == (a * factor == b * factor)
 }
 
 // Every row of this size that's within the limit.

@@ -64,14 +64,11 @@ pub proof fn grows_outwards(term: Square, offset: Int, near: Int, far: Int) {
   spec b = offset + term.own.value() * far
   prove term.own.value() >= 0
   prove a == b or b <= a <= 0 or 0 <= a <= b
-  weighted_squares(term.weight.value(), a, b)
 }
 
 proof fn weighted_squares(weight: Int, a: Int, b: Int) {
   require weight >= 0, a == b or b <= a <= 0 or 0 <= a <= b
   claim 0 <= weight * (a * a) <= weight * (b * b)
-
-  prove 0 <= a * a <= b * b
 }
 
 // No term is negative, so the first few never add up to more than all of them.
