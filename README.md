@@ -1,6 +1,6 @@
 # carriers
 
-Finds whole-number combinations of navigation signals that lengthen the wavelength or cancel the delay that goes as 1/f², and shows what each costs in noise. It lists the best tradeoffs, and recommends a set from which the original cycle counts can be recovered.
+Finds whole-number combinations of navigation signals that lengthen the wavelength or cancel the delay that goes as 1/f², and shows what each costs in noise. It lists the best tradeoffs, and recommends a set from which the original cycle counts can be recovered. With `--cascade`, it also gives the order in which to fix that set's counts, and says which are safe to round.
 
 ## Running it
 Build it with `stet release -o out/carriers`. Give each signal as `MHZ:NOISE`, with the noise as a standard deviation in cycles (`1575.42:0.01`) or in millimetres (`1575.42:2mm`). For GPS L1, L2 and L5:
@@ -48,8 +48,10 @@ Build it with `stet release -o out/carriers`. Give each signal as `MHZ:NOISE`, w
 | Option | Default | Meaning |
 |-|-|-|
 | `-l`, `--limit N` | 10 | Coefficients run from -N to N |
-| `--range-error METRES` | 0.5 | How well the range is known. It only affects the set |
-| `--delay-error METRES` | 0.1 | How well the first signal's delay is known. It only affects the set |
+| `--range-error METRES` | 0.5 | How well the range is known. It only affects the set and the cascade |
+| `--delay-error METRES` | 0.1 | How well the first signal's delay is known. It only affects the set and the cascade |
+| `--cascade` | off | Picks a set whose counts are fixed one after another |
+| `--success PERCENT` | 99.9 | The chance that makes a count safe, above 0 and below 100. It needs `--cascade` |
 
 It exits with 2 for a mistake on the command line, and with 3 if it can't write its output.
 
@@ -65,10 +67,34 @@ For coefficients k, frequencies f and noise σ in cycles, with phases combined i
 
 One combination *beats* another if its wavelength is no shorter, its noise and the size of its delay in cycles are no larger, and it's better in at least one. So L1 - L2 isn't listed above: L2 - L5 beats it. Combinations whose frequencies add up to zero have no wavelength, and take no part.
 
-The set is made of listed combinations, and its largest error is as small as they allow. It's shown in order of error. A count can only be rounded safely if its error is well under half a cycle, so C3 above needs a better delay figure first. If the listed combinations hold no set that converts back, original signals fill it up, marked `beaten, but completes the set`.
+Without `--cascade`, the set is made of listed combinations, and its largest error is as small as they allow. It's shown in order of error. A count can only be rounded safely if its error is well under half a cycle, so C3 above needs a better delay figure first. If the listed combinations hold no set that converts back, original signals fill it up, marked `beaten, but completes the set`.
+
+## Planning a cascade
+Each count that's fixed sharpens the range and the delay for the next. With `--cascade`, the set is shown in the order of fixing, and the report for GPS at the default limit ends like this:
+
+    Cascade, with each count fixed before the next
+           error   chance   so far   range   delay
+          cycles        %        %       m       m
+      C1  0.0913  99.9999  99.9999  0.1783  0.0947  safe
+      C2  0.1110  99.9993  99.9993  0.1158  0.0875  safe
+      C3  1.0668  36.0719  36.0716  0.0051  0.0036
+    Safe at 99.9%: 2 of 3.
+
+| Column | Value |
+|-|-|
+| error | The *step error*: the standard deviation of the member's error, given those of all earlier members |
+| chance | The chance that a normal error of that size is under half a cycle either way |
+| so far | The product of the chances up to and including this one. The row is `safe` if that, unrounded, reaches `--success` |
+| range, delay | The standard deviations of their errors, once this member and the earlier ones are fixed |
+
+Chances are rounded down, and never show more than 99.9999. The exit code is 0 however few counts are safe. For a range or a delay that you don't know, enter 1000000.
+
+Each member has the least step error of all the combinations within the limit, listed or beaten, with which the set can still be completed within it. A listed combination wins a tie, then the least error alone, and then the greater coefficient of N1, of N2, and so on. Errors are compared exactly. Any member that's beaten is marked as above.
 
 ## Speed
 With real signals, three at a limit of 1,000, four at 100 or five at 20 take a few seconds at most. Five at 100 take a minute or two, and eight take over a minute at the default limit. The time climbs steeply with the limit and with each further signal, and is worse for frequencies that share no large factor. The command warns before a search that may be long.
+
+A cascade takes longer, so it's warned of sooner. Three real signals at a limit of 100, four at 20 or five at 10 take two seconds at most, and six at 10 take about 15. Its time grows as the limit does for two signals, as its square for three, and so on. Absurd errors such as 1e308 m make it some 30 times slower.
 
 ## What's proved
 For any signals and any limit, with exact arithmetic. A combination here is one that has a wavelength.
@@ -84,29 +110,38 @@ For any signals and any limit, with exact arithmetic. A combination here is one 
 - The table has a row for each, with its coefficients, and with the note `delay-free` just when Σ k/f is exactly zero.
 - The line `No combination within this limit is delay-free.` is chosen just when that's true of every combination within the limit, listed or not.
 
-**The set**
-- It has one member for each signal. Each is a listed combination or an original signal, is within the limit and has a wavelength.
+**The set, with or without `--cascade`**
+- It has one member for each signal. Each is within the limit and has a wavelength.
 - The factors in its formulas give back the original cycle counts, whatever those are, and in whichever order the members are shown.
 - A member's notes say `beaten` just when something within the limit beats it, and `delay-free` just when it is.
+
+**The set without `--cascade`**
+- Each member is a listed combination or an original signal.
 - If the listed combinations alone hold a set that converts back, then no member is beaten, and no such set has a smaller largest error.
 - No exchange of one member or several helps. Any other set of listed combinations and original signals that converts back takes in, for each member that it drops, one that's no better. Here a listed combination is better than a beaten signal, and otherwise a smaller error is better.
 
-The search and the choice of set both come to an end.
+**The cascade**
+- There's always one. At no step would another combination that still allows a set have a smaller step error, or an equal one and win the tie. This starts from the covariances of the signals' errors. Working those out from the entered figures is only tested.
+- The steps that are counted as safe are the first ones whose chance so far passes the comparison with `--success`, up to the first that doesn't. The chances and that comparison are floats, and are only tested.
+
+The search and both ways of choosing a set come to an end.
 
 ### Where the proofs stop
 - They start from the arguments after the options have been split off, and end at the tradeoffs' cells, the notes and the formulas' factors. Putting those together into the printed text is only tested.
-- They say nothing about the figures, which are floats, and that includes the error by which the set is chosen.
+- They say nothing about the figures, which are floats, and that includes the error by which the set is chosen without `--cascade`.
 - They cover runs that don't stop on a run-time check, and they rely on the claims of Stet's libraries for decimals and big integers.
 
 ## What's checked at run time
-Indexes and sums in fixed-width integers are checked as the program runs, where they aren't proved. So is each conversion of an exact measure to a float. A failed check stops it with exit code 101 before any of the report is printed. No input is known that makes one fail.
+Indexes and sums in fixed-width integers are checked as the program runs, where they aren't proved. So is each conversion of an exact measure to a float. A cascade also checks a few facts of its algebra on every run, such as that no variance it divides by is zero, and that each member it finds fits the set. A failed check stops it with exit code 101 before any of the report is printed. No input is known that makes one fail.
 
 ## What's only tested
 - The printed report. A test draws up to four signals, with real and extreme frequencies and noise in both units, runs the command and reads its output back. It compares every row, figure, note and formula, their order and the choice of set with a separate model, which tries every combination in exact fractions (src/model.tests, src/printed.tests). The drawn limits go up to 24 for two signals, 5 for three and 2 for four.
 - That no combination is listed twice, by the same test.
+- The printed cascade, in the same way, with errors from 0 to a million metres. Its model takes step errors from determinants and chances from Simpson's rule (src/cascade_model.tests). That covers the order of the members, every figure, the `safe` notes and the last line.
+- Reading `--success`, and chances that come very close to it or to 100%, by examples.
 - The column titles and layout, the options and their defaults, the messages and the exit codes, by examples.
 - That large searches finish in practice, by test/run.sh.
 
-The set is only compared with sets of listed combinations and original signals. One that used other beaten combinations could have smaller errors.
+Without `--cascade`, the set is only compared with sets of listed combinations and original signals. One that used other beaten combinations could have smaller errors.
 
 NOTES.md has the choices that were made where the spec is silent.
