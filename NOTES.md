@@ -1,7 +1,8 @@
 # Notes
 
 ## Open questions about the spec
-None.
+1. Should `--first` accept a combination that's beyond the limit? The ticket doesn't say, and rule 5 forbids it. So `--first 0,24,-23` is refused at the default limit, and needs `--limit 24`.
+2. Should an order that can't become a set still get its chances? For two signals, `--first 1,-1 --first 1,1` (the wide lane, then the narrow lane) would leave half cycles. Rule 4 forbids recommending that, so it's refused.
 
 ## Rules that must always hold
 1. A combination that's called delay-free cancels the delay exactly, however small a leftover would be.
@@ -12,7 +13,9 @@ None.
 6. The frequencies and noise levels that I enter are used exactly or refused, and never rounded.
 7. Without `--cascade`, if the listed combinations hold a set that converts back, the recommended one has no beaten member, and no larger an error than that set's largest.
 8. A count is never called safe unless it and all before it together reach the chance that I asked for.
-9. At no step of a cascade would another combination have a smaller step error, and still allow a set that keeps rules 4 and 5.
+9. At no step of a cascade, after the members that I named, would another combination have a smaller step error, and still allow a set that keeps rules 4 and 5.
+10. Any cascade that's printed begins with the combinations that I named, in my order.
+11. Naming the members that the command would have begun with anyway changes nothing in the report.
 
 ## Other rules
 - A combination and its negative are the same one. The one with the positive frequency is shown, and it's that one's coefficients that settle a tie.
@@ -24,6 +27,8 @@ None.
 - Without `--cascade`, sets are ranked by their largest error, then by the next largest, and so on. Of two combinations with equal errors, the one that's listed first counts as better.
 - Without `--cascade`, a beaten signal is only used to complete a set, and never to lower its error.
 - With `--cascade`, any combination within the limit may be a member. Equal step errors are settled by being listed, then by the least error alone, and then by the greater coefficient of N1, of N2, and so on.
+- If no set that keeps rules 4 and 5 begins with the named combinations, that's a command-line mistake. None of them is dropped, moved or divided down, and the limit isn't raised.
+- A coefficient in `--first` is digits with an optional sign, so `+1` is read, and `1.0` or a space is refused.
 - A cascade takes the range and delay errors to be exactly the decimals that the set's heading shows. Those are the entered ones, up to 15 digits.
 - `--success` is read exactly, however many digits it has. A chance that's too close to it for floats to tell isn't called safe.
 - An error too large for a float, as with `--delay-error 1e308`, is printed as `inf`. Without `--cascade`, such errors count as equal.
