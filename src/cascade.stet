@@ -8,20 +8,44 @@ import ./covariance { Covariance }
 import ./member { Pool, best_member }
 import ./tradeoffs { is_allowed }
 
-// Returns the members in the order of fixing. Each has the least step error of all the combinations
-// with which the set can still be completed.
-pub fn plan_cascade(pool: Pool) -> Basis {
+// Returns the members in the order of fixing, beginning with those of `start`. Each of the others
+// has the least step error of all the combinations with which the set can still be completed.
+// Returns none if no set within the limit has the members of `start`.
+pub fn plan_cascade(pool: Pool, start: Draft) -> Basis? {
   proved require pool.errors.entries.size == pool.carriers.count()
-  claim is_within(result, pool.carriers, pool.limit)
-  claim every place in 0..pool.carriers.count() { is_best_at(pool, result.rows, place) }
+  proved require start.columns.size == pool.carriers.count()
+  proved require every row in start.members { is_allowed(pool.carriers, pool.limit, row) }
+  claim if result is some(set) { is_cascade(pool, start.members, set) }
+  claim every other: Basis {
+    if is_within(other, pool.carriers, pool.limit) and other.extends(start) { result is not none }
+  }
+
+  // With no members to begin with, there's always a set.
+  claim if start.members.is_empty() { result is not none }
   claim terminates
 
-  signals = Basis(pool.carriers.count())
-  found = complete(pool, Draft(signals), pool.errors, proof_only(Factor { value: 1 }))
+  // The signals themselves make one.
+  prove is_within(Basis(pool.carriers.count()), pool.carriers, pool.limit)
+  var errors = copy pool.errors
+  spec var factor = Factor { value: 1 }
+  for place, row in start.members {
+    invariant is_left(errors, factor.value, pool, start.members[..place])
 
-  // There's always a set, so this never panics.
-  prove is_within(signals, pool.carriers, pool.limit) and found is not none
-  found else panic("the signals themselves make a set")
+    (left, common) = errors.given(row)
+    proof still_left(pool, start.members[..place], errors, factor, row, left, common)
+    spec factor = Factor { value: factor.value * factor.value * common.value() }
+    errors = left
+  }
+
+  complete(pool, start, errors, proof_only(factor))
+}
+
+// The set begins with `first`, and each member after those is the best that it could be.
+pub spec fn is_cascade(pool: Pool, first: [List<Int>], set: Basis) -> Bool {
+  is_within(set, pool.carriers, pool.limit)
+    and first.size <= set.rows.size
+    and set.rows[..first.size] == first
+    and every place in first.size..set.rows.size { is_best_at(pool, set.rows, place) }
 }
 
 // The set has a member for each signal, and each is within the limit and has a wavelength.
@@ -56,12 +80,7 @@ fn complete(pool: Pool, draft: Draft, errors: Covariance, factor: ProofOnly<Fact
   proved require every row in draft.members { is_allowed(pool.carriers, pool.limit, row) }
   proved require is_left(errors, factor.value, pool, draft.members)
   decreases draft.open_places()
-  claim if result is some(set) {
-    is_within(set, pool.carriers, pool.limit)
-      and set.rows[..draft.members.size] == draft.members
-      and every place in draft.members.size..set.rows.size { is_best_at(pool, set.rows, place) }
-  }
-
+  claim if result is some(set) { is_cascade(pool, draft.members, set) }
   claim every other: Basis {
     if is_within(other, pool.carriers, pool.limit) and other.extends(draft) { result is not none }
   }

@@ -83,7 +83,8 @@ pub fn Errors.delay(self, given: [List<Int>]) -> F64 {
   @deviation(alone(@table.size, @table.size - 1), given)
 }
 
-fn can_complete(rows: [List<Int>], all: [Exact]) -> Bool {
+// Whether some set that converts back has these rows, and otherwise only ones from `all`.
+pub fn can_complete(rows: [List<Int>], all: [Exact]) -> Bool {
   count = rows[0].size
 
   // A factor that the rows' largest determinants share would divide the whole set's.
@@ -96,11 +97,11 @@ fn can_complete(rows: [List<Int>], all: [Exact]) -> Bool {
     and (rows.size == count or all.any(next => can_complete(rows + [next.coefficients], all)))
 }
 
-// The members in their order, chosen from `all`.
-pub fn expected_cascade(errors: Errors, all: [Exact]) -> List<List<Int>> {
+// The members in their order. Those after `first` are chosen from `all`.
+pub fn expected_cascade(errors: Errors, all: [Exact], first: [List<Int>] = []) -> List<List<Int>> {
   listed = unbeaten(all)
-  var members = List<List<Int>>()
-  for _ in all[0].coefficients {
+  var members = copy first
+  for _ in first.size..all[0].coefficients.size {
     var ranked = all.map(
       each => (
         errors.volume(members + [each.coefficients]),

@@ -1,5 +1,6 @@
 import cli
 import io
+import ./basis { Basis, Draft }
 import ./cascade { plan_cascade }
 import ./chance { Percent }
 import ./combination { Carriers }
@@ -65,7 +66,9 @@ fn analyse(carriers: Carriers, options: Options) -> Text {
   tradeoffs = best_tradeoffs(carriers, options.limit)
   uncertainty = Uncertainty { range: options.range_error, first_delay: options.delay_error }
   (basis, order) = if options.cascade {
-    (plan_cascade(Pool(carriers, options.limit, tradeoffs, uncertainty)), report.Order.as_fixed)
+    pool = Pool(carriers, options.limit, tradeoffs, uncertainty)
+    set = plan_cascade(pool, Draft(Basis(carriers.count()))) else panic("the signals make a set")
+    (set, report.Order.as_fixed)
   } else {
     (recommend(carriers, tradeoffs, uncertainty), report.Order.by_error)
   }
