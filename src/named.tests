@@ -1,0 +1,51 @@
+import ./samples { gps }
+
+fn members(texts: [Text], limit: Limit = 10) -> List<List<Int>> {
+  read_draft(texts, gps(), limit).members
+}
+
+test "the members are those that are named, in their order" {
+  expect members([]) == []
+  expect members(["1,-1,0", "0,1,-1", "+1,0,-0"]) == [[1, -1, 0], [0, 1, -1], [1, 0, 0]]
+}
+
+test "it's the frequency that's made positive, and not the first coefficient" {
+  expect members(["-1,1,0"]) == [[1, -1, 0]]
+  expect members([each("-6,1,7", "6,-1,-7")]) == [[-6, 1, 7]]
+}
+
+test "anything but one whole number for each signal is refused" {
+  text = each("", ",,", "1,-1", "1,-1,0,0", "1,-1,0,", "1,,0", "1,-1.5,0", "1.0,0,0", "1, -1, 0")
+  expect members([text]) fails Refusal { mistake: :malformed, .. }
+}
+
+test "a coefficient may reach the limit, but not pass it" {
+  expect members(["0,24,-23"], 24) == [[0, 24, -23]]
+  text = each("0,24,-23", "0,-24,23", "-9223372036854775808,0,0")
+  expect members([text], 23) fails Refusal { mistake: :beyond_limit, .. }
+  expect members(["99999999999999999999,0,0"]) fails Refusal { .. }
+}
+
+test "a combination needs a wavelength" {
+  expect members([each("0,0,0", "0,23,-24")], 24) fails Refusal { mistake: :no_wavelength, .. }
+}
+
+test "a combination is named only once, with either sign" {
+  expect members(["1,-1,0", "0,1,-1", each("1,-1,0", "-1,1,0")]) fails Refusal {
+    mistake: :repeated,
+    ..,
+  }
+}
+
+test "the first combination that leaves no set is the one that's refused" {
+  expect members(["2,-2,0", "0,1,-1"]) fails Refusal { text: "2,-2,0", mistake: :no_set }
+  expect members(["1,-1,0", "1,1,0"]) fails Refusal { text: "1,1,0", mistake: :no_set }
+  expect members(["0,1,-1", "1,-1,0", "1,0,-1"]) fails Refusal { text: "1,0,-1", mistake: :no_set }
+}
+
+test "there can't be more members than signals" {
+  expect members(["1,0,0", "0,1,0", "0,0,1", "1,-1,0"]) fails Refusal {
+    text: "1,-1,0",
+    mistake: :too_many,
+  }
+}
