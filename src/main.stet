@@ -1,12 +1,13 @@
 import cli
 import io
-import ./basis { Basis, Draft }
+import ./basis { Draft }
 import ./cascade { plan_cascade }
 import ./chance { Percent }
 import ./combination { Carriers }
 import ./errors { steps }
 import ./figures { Metres, Uncertainty }
 import ./member { Pool }
+import ./named { begins_with, read_draft }
 import ./recommend { recommend }
 import ./report
 import ./signal { Signal }
@@ -23,7 +24,10 @@ data Options {
   delay_error: Metres = 0.1,  // how well the first signal's delay is known, for picking the set
   cascade: Bool,              // pick a set to fix in order, and say which counts are safe to round
   success: Percent?,          // the chance that makes a cascade's counts safe (99.9 by default)
-} where cascade or success is none, "--success needs --cascade"
+  first: List<Text>,          // begin the cascade with this combination, such as 1,-1,0
+}
+  where cascade or success is none, "--success needs --cascade",
+    cascade or first.is_empty(), "--first needs --cascade"
 
 type SignalTexts = List<Text> where it.size > 0
 
@@ -32,7 +36,8 @@ Options is cli.Cli {
   limit as "-l --limit N",
   range_error as "--range-error METRES",
   delay_error as "--delay-error METRES",
-  success as "--success PERCENT"
+  success as "--success PERCENT",
+  first as "--first K1,K2,..."
 }
 
 fn main() -> u8 {
@@ -47,28 +52,42 @@ fn main() -> u8 {
     signals.push(signal)
   }
 
+  carriers = Carriers(signals)
+  start = read_draft(options.first, carriers, options.limit) catch e {
+    io.print_error("carriers: --first \"{e.text}\": {e.mistake.message}")
+    return 2
+  }
+
   if may_be_slow(signals.size, options.limit, options.cascade) {
     io.print_error("carriers: this search may take very long; a lower --limit is much quicker")
   }
 
-  io.write_stdout(analyse(Carriers(signals), options)) catch e {
+  output = analyse(carriers, start, options) else {
+    io.print_error("carriers: --first: the set can only be completed with a larger --limit")
+    return 2
+  }
+
+  io.write_stdout(output) catch e {
     return io.report(3, "carriers: the output is incomplete: {e}")
   }
 
   0
 }
 
-fn analyse(carriers: Carriers, options: Options) -> Text {
+// `start` has the named members. Returns none if no set within the limit has them.
+fn analyse(carriers: Carriers, start: Draft, options: Options) -> Text? {
   // The signals that are analysed are exactly those that were entered, in their order.
   proved require carriers.signals.size == options.signals.size
   proved require every i, signal in carriers.signals { signal.is_written_as(options.signals[i]) }
+  proved require start.columns.size == carriers.count() and start.members.size == options.first.size
+  proved require begins_with(start.members, options.first)
+  proved require every row in start.members { is_allowed(carriers, options.limit, row) }
 
   tradeoffs = best_tradeoffs(carriers, options.limit)
   uncertainty = Uncertainty { range: options.range_error, first_delay: options.delay_error }
   (basis, order) = if options.cascade {
     pool = Pool(carriers, options.limit, tradeoffs, uncertainty)
-    set = plan_cascade(pool, Draft(Basis(carriers.count()))) else panic("the signals make a set")
-    (set, report.Order.as_fixed)
+    (try plan_cascade(pool, start), report.Order.as_fixed)
   } else {
     (recommend(carriers, tradeoffs, uncertainty), report.Order.by_error)
   }

@@ -38,6 +38,7 @@ test "the report for two signals" with scenarios {
   })
 }
 
+const gps = "1575.42:0.01 1227.60:0.01 1176.45:0.01"
 const usual = Unknowns { range: 0.5, delay: 0.1 }
 
 fn report_for(entries: [Entry], limit: Int, unknowns: Unknowns, more: Str = "") -> Text {
@@ -138,7 +139,6 @@ test "a member of the set that isn't a tradeoff is marked" with scenarios {
 }
 
 test "the defaults are those that the README gives" with scenarios {
-  gps = "1575.42:0.01 1227.60:0.01 1176.45:0.01"
   with_tool(() => {
     expect run_command(gps) == run_command("{gps} --limit 10 --range-error 0.5 --delay-error 0.1")
   })
@@ -519,6 +519,295 @@ test "cascade: a range and a delay that are known exactly stay so" with scenario
     """
   expect_report(
     "1227.60:0.01 1575.42:0.01 --cascade -l 3 --range-error 0 --delay-error 0",
+    expected,
+  )
+}
+
+fn expect_refusal(arguments: Str, message: Str) {
+  with_tool(() => {
+    expect run_command(arguments) == CommandResult { exit_code: 2, stderr: "carriers: {message}\n" }
+  })
+}
+
+test "--first needs --cascade" with scenarios {
+  with_tool(() => {
+    result = run_command("{gps} --first 1,-1,0")
+    expect result.exit_code == 2 and result.stdout == ""
+    expect result.stderr.contains("--first needs --cascade")
+  })
+}
+
+test "a value of --first that isn't a whole number for each signal is named" with scenarios {
+  value = each("1,-1", "1,-1.5,0")
+  expect_refusal(
+    "{gps} --cascade --first {value}",
+    "--first \"{value}\": expected one whole number for each signal, with commas between them",
+  )
+}
+
+test "a mistake in --first is reported before a long search is announced" with scenarios {
+  expect_refusal(
+    "{gps} -l 1000000000 --cascade --first 1,-1,0 --first 1,1,0",
+    "--first \"1,1,0\": no set with the combinations named so far converts back to whole cycle counts",
+  )
+}
+
+test "named members that only a larger limit could complete are refused" with scenarios {
+  signals = "{gps} 1207.14:0.01 1278.75:0.01"
+  first = "--first 2,2,3,-2,3 --first -3,3,-3,3,2 --first -3,-3,3,2,3 --first 3,2,3,3,-3"
+  expect_refusal(
+    "{signals} -l 3 --cascade {first}",
+    "--first: the set can only be completed with a larger --limit",
+  )
+}
+
+test "the help describes --first" with scenarios {
+  with_tool(() => {
+    expect run_command("--help").stdout.contains("--first K1,K2,...")
+  })
+}
+
+test "first: a beaten member comes first if it's named" with scenarios {
+  expected = """
+    Signals (delays are for each metre that N1 is delayed)
+          frequency  wavelength   noise  noise     delay   delay
+                MHz           m  cycles     mm  cycles/m     m/m
+      N1    1575.42      0.1903  0.0100   1.90    5.2550  1.0000
+      N2     1227.6      0.2442  0.0100   2.44    6.7440  1.6469
+      N3    1176.45      0.2548  0.0100   2.55    7.0372  1.7933
+
+    Best tradeoffs with coefficients from -10 to 10
+      N1  N2  N3  wavelength   noise    noise     delay      delay
+                           m  cycles       mm  cycles/m        m/m
+      -6   1   7     29.3052  0.0927  2717.65   24.4740   717.2159
+       4  -8   3     29.3052  0.0943  2764.65  -11.8200  -346.3884
+      -1   8  -7     29.3052  0.1068  3128.94   -0.5636   -16.5159
+       3   0  -4     14.6526  0.0500   732.63  -12.3836  -181.4522
+      -3   1   3      9.7684  0.0436   425.80   12.0904   118.1039
+       1  -7   6      7.3263  0.0927   679.41    0.2704     1.9808
+       0   1  -1      5.8610  0.0141    82.89   -0.2932    -1.7186
+       1  -6   5      3.2561  0.0787   256.39   -0.0228    -0.0744
+       0   0   1      0.2548  0.0100     2.55    7.0372     1.7933
+       0   1   0      0.2442  0.0100     2.44    6.7440     1.6469
+       1   0   0      0.1903  0.0100     1.90    5.2550     1.0000
+       4  -1  -2      0.1102  0.0458     5.05    0.2018     0.0222
+       4   0  -3      0.1081  0.0500     5.41   -0.0914    -0.0099
+    No combination within this limit is delay-free.
+
+    Recommended set, for a range known to 0.5 m and a delay known to 0.1 m
+          N1  N2  N3  wavelength   noise    noise     delay      delay   error
+                               m  cycles       mm  cycles/m        m/m  cycles
+      C1   1  -1   0      0.8619  0.0141    12.19   -1.4889    -1.2833  0.5991  beaten, but completes the set
+      C2   0   1  -1      5.8610  0.0141    82.89   -0.2932    -1.7186  0.0913
+      C3   4  -8   3     29.3052  0.0943  2764.65  -11.8200  -346.3884  1.1859
+
+    Original cycle counts
+      N1 = 5*C1 - 3*C2 - C3
+      N2 = 4*C1 - 3*C2 - C3
+      N3 = 4*C1 - 4*C2 - C3
+
+    Cascade, with each count fixed before the next
+           error   chance   so far   range   delay
+          cycles        %        %       m       m
+      C1  0.5991  59.6071  59.6071  0.1248  0.0969
+      C2  0.0169  99.9999  59.6071  0.1158  0.0875
+      C3  1.0668  36.0719  21.5014  0.0051  0.0036
+    Safe at 99.9%: 0 of 3.
+
+    """
+  expect_report("{gps} --cascade --first 1,-1,0", expected)
+}
+
+test "first: every member may be named" with scenarios {
+  expected = """
+    Signals (delays are for each metre that N1 is delayed)
+          frequency  wavelength   noise  noise     delay   delay
+                MHz           m  cycles     mm  cycles/m     m/m
+      N1    1575.42      0.1903  0.0100   1.90    5.2550  1.0000
+      N2     1227.6      0.2442  0.0100   2.44    6.7440  1.6469
+      N3    1176.45      0.2548  0.0100   2.55    7.0372  1.7933
+
+    Best tradeoffs with coefficients from -10 to 10
+      N1  N2  N3  wavelength   noise    noise     delay      delay
+                           m  cycles       mm  cycles/m        m/m
+      -6   1   7     29.3052  0.0927  2717.65   24.4740   717.2159
+       4  -8   3     29.3052  0.0943  2764.65  -11.8200  -346.3884
+      -1   8  -7     29.3052  0.1068  3128.94   -0.5636   -16.5159
+       3   0  -4     14.6526  0.0500   732.63  -12.3836  -181.4522
+      -3   1   3      9.7684  0.0436   425.80   12.0904   118.1039
+       1  -7   6      7.3263  0.0927   679.41    0.2704     1.9808
+       0   1  -1      5.8610  0.0141    82.89   -0.2932    -1.7186
+       1  -6   5      3.2561  0.0787   256.39   -0.0228    -0.0744
+       0   0   1      0.2548  0.0100     2.55    7.0372     1.7933
+       0   1   0      0.2442  0.0100     2.44    6.7440     1.6469
+       1   0   0      0.1903  0.0100     1.90    5.2550     1.0000
+       4  -1  -2      0.1102  0.0458     5.05    0.2018     0.0222
+       4   0  -3      0.1081  0.0500     5.41   -0.0914    -0.0099
+    No combination within this limit is delay-free.
+
+    Recommended set, for a range known to 0.5 m and a delay known to 0.1 m
+          N1  N2  N3  wavelength   noise  noise     delay    delay   error
+                               m  cycles     mm  cycles/m      m/m  cycles
+      C1   0   1  -1      5.8610  0.0141  82.89   -0.2932  -1.7186  0.0913
+      C2   1  -1   0      0.8619  0.0141  12.19   -1.4889  -1.2833  0.5991  beaten, but completes the set
+      C3   1   0   0      0.1903  0.0100   1.90    5.2550   1.0000  2.6796
+
+    Original cycle counts
+      N1 = C3
+      N2 = -C2 + C3
+      N3 = -C1 - C2 + C3
+
+    Cascade, with each count fixed before the next
+           error   chance   so far   range   delay
+          cycles        %        %       m       m
+      C1  0.0913  99.9999  99.9999  0.1783  0.0947  safe
+      C2  0.1110  99.9993  99.9993  0.1158  0.0875  safe
+      C3  1.0668  36.0719  36.0716  0.0051  0.0036
+    Safe at 99.9%: 2 of 3.
+
+    """
+  expect_report("{gps} --cascade --first 0,1,-1 --first 1,-1,0 --first 1,0,0", expected)
+}
+
+test "first: the member that would be chosen anyway may be named" with scenarios {
+  expected = """
+    Signals (delays are for each metre that N1 is delayed)
+          frequency  wavelength   noise  noise     delay   delay
+                MHz           m  cycles     mm  cycles/m     m/m
+      N1    1575.42      0.1903  0.0100   1.90    5.2550  1.0000
+      N2     1227.6      0.2442  0.0100   2.44    6.7440  1.6469
+      N3    1176.45      0.2548  0.0100   2.55    7.0372  1.7933
+
+    Best tradeoffs with coefficients from -6 to 6
+      N1  N2  N3  wavelength   noise   noise     delay      delay
+                           m  cycles      mm  cycles/m        m/m
+       3   0  -4     14.6526  0.0500  732.63  -12.3836  -181.4522
+      -3   1   3      9.7684  0.0436  425.80   12.0904   118.1039
+       0   1  -1      5.8610  0.0141   82.89   -0.2932    -1.7186
+       1  -6   5      3.2561  0.0787  256.39   -0.0228    -0.0744
+       0   0   1      0.2548  0.0100    2.55    7.0372     1.7933
+       0   1   0      0.2442  0.0100    2.44    6.7440     1.6469
+       1   0   0      0.1903  0.0100    1.90    5.2550     1.0000
+       4  -1  -2      0.1102  0.0458    5.05    0.2018     0.0222
+       4   0  -3      0.1081  0.0500    5.41   -0.0914    -0.0099
+    No combination within this limit is delay-free.
+
+    Recommended set, for a range known to 0.5 m and a delay known to 0.1 m
+          N1  N2  N3  wavelength   noise   noise     delay     delay   error
+                               m  cycles      mm  cycles/m       m/m  cycles
+      C1   0   1  -1      5.8610  0.0141   82.89   -0.2932   -1.7186  0.0913
+      C2   1  -6   5      3.2561  0.0787  256.39   -0.0228   -0.0744  0.1726
+      C3  -3   1   3      9.7684  0.0436  425.80   12.0904  118.1039  1.2109
+
+    Original cycle counts
+      N1 = 23*C1 + 4*C2 + C3
+      N2 = 18*C1 + 3*C2 + C3
+      N3 = 17*C1 + 3*C2 + C3
+
+    Cascade, with each count fixed before the next
+           error   chance   so far   range   delay
+          cycles        %        %       m       m
+      C1  0.0913  99.9999  99.9999  0.1783  0.0947  safe
+      C2  0.1110  99.9993  99.9993  0.1158  0.0875  safe
+      C3  1.0668  36.0719  36.0716  0.0051  0.0036
+    Safe at 99.9%: 2 of 3.
+
+    """
+  expect_report("{gps} --limit 6 --cascade --first 0,1,-1", expected)
+}
+
+test "first: a negative is shown as the combination itself" with scenarios {
+  expected = """
+    Signals (delays are for each metre that N1 is delayed)
+          frequency  wavelength   noise  noise     delay   delay
+                MHz           m  cycles     mm  cycles/m     m/m
+      N1    1575.42      0.1903  0.0100   1.90    5.2550  1.0000
+      N2     1227.6      0.2442  0.0100   2.44    6.7440  1.6469
+
+    Best tradeoffs with coefficients from -5 to 5
+      N1  N2  wavelength   noise   noise     delay     delay
+                       m  cycles      mm  cycles/m       m/m
+       4  -5      1.8316  0.0640  117.28  -12.6997  -23.2604
+      -3   4      1.6281  0.0500   81.40   11.2107   18.2519
+       1  -1      0.8619  0.0141   12.19   -1.4889   -1.2833
+       0   1      0.2442  0.0100    2.44    6.7440    1.6469
+       1   0      0.1903  0.0100    1.90    5.2550    1.0000
+       4  -3      0.1145  0.0500    5.72    0.7883    0.0902
+       5  -4      0.1011  0.0640    6.47   -0.7007   -0.0708
+    No combination within this limit is delay-free.
+
+    Recommended set, for a range known to 0.1 m and a delay known to 0.02 m
+          N1  N2  wavelength   noise  noise     delay    delay   error
+                           m  cycles     mm  cycles/m      m/m  cycles
+      C1   1  -1      0.8619  0.0141  12.19   -1.4889  -1.2833  0.1206
+      C2  -3   4      1.6281  0.0500  81.40   11.2107  18.2519  0.2378
+
+    Original cycle counts
+      N1 = 4*C1 + C2
+      N2 = 3*C1 + C2
+
+    Cascade, with each count fixed before the next
+           error   chance   so far   range   delay
+          cycles        %        %       m       m
+      C1  0.1206  99.9966  99.9966  0.0273  0.0194  safe
+      C2  0.2378  96.4513  96.4480  0.0060  0.0046
+    Safe at 99.9%: 1 of 2.
+
+    """
+  expect_report(
+    "1575.42:0.01 1227.60:0.01 --limit 5 --range-error 0.1 --delay-error 0.02 --cascade --first -1,1",
+    expected,
+  )
+}
+
+test "first: the members after two named ones are chosen" with scenarios {
+  expected = """
+    Signals (delays are for each metre that N1 is delayed)
+          frequency  wavelength   noise  noise     delay   delay
+                MHz           m  cycles     mm  cycles/m     m/m
+      N1    1575.42      0.1903  0.0053   1.00    5.2550  1.0000
+      N2    1176.45      0.2548  0.0039   1.00    7.0372  1.7933
+      N3    1207.14      0.2483  0.0040   1.00    6.8583  1.7032
+      N4    1278.75      0.2344  0.0043   1.00    6.4742  1.5178
+
+    Best tradeoffs with coefficients from -4 to 4
+      N1  N2  N3  N4  wavelength   noise   noise     delay    delay
+                               m  cycles      mm  cycles/m      m/m
+       0   2  -3   1     29.3052  0.0150  440.27   -0.0262  -0.7690
+       0  -1   1   0      9.7684  0.0056   54.92   -0.1789  -1.7477
+       0   1   0   0      0.2548  0.0039    1.00    7.0372   1.7933
+       0   0   1   0      0.2483  0.0040    1.00    6.8583   1.7032
+       0   0   0   1      0.2344  0.0043    1.00    6.4742   1.5178
+       1   0   0   0      0.1903  0.0053    1.00    5.2550   1.0000
+       3  -3  -3   4      0.1114  0.0287    3.20   -0.0244  -0.0027
+    No combination within this limit is delay-free.
+
+    Recommended set, for a range known to 0.5 m and a delay known to 0.1 m
+          N1  N2  N3  N4  wavelength   noise   noise     delay    delay   error
+                                   m  cycles      mm  cycles/m      m/m  cycles
+      C1   0  -1   1   0      9.7684  0.0056   54.92   -0.1789  -1.7477  0.0545
+      C2   1   0   0  -1      1.0105  0.0068    6.84   -1.2192  -1.2320  0.5096  beaten, but completes the set
+      C3   0   2  -3   1     29.3052  0.0150  440.27   -0.0262  -0.7690  0.0229
+      C4   0   1   0   0      0.2548  0.0039    1.00    7.0372   1.7933  2.0845
+
+    Original cycle counts
+      N1 = 3*C1 + C2 + C3 + C4
+      N2 = C4
+      N3 = C1 + C4
+      N4 = 3*C1 + C3 + C4
+
+    Cascade, with each count fixed before the next
+           error   chance   so far   range   delay
+          cycles        %        %       m       m
+      C1  0.0545  99.9999  99.9999  0.1720  0.0945  safe
+      C2  0.0714  99.9999  99.9999  0.0895  0.0720  safe
+      C3  0.0102  99.9999  99.9999  0.0594  0.0447  safe
+      C4  0.5454  64.0729  64.0729  0.0025  0.0016
+    Safe at 95%: 3 of 4.
+
+    """
+  expect_report(
+    "1575.42:1mm 1176.45:1mm 1207.14:1mm 1278.75:1mm --limit 4 --cascade --success 95 --first 0,-1,1,0 --first 1,0,0,-1",
     expected,
   )
 }
