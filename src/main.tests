@@ -1,6 +1,7 @@
 // These tests run the real main on a simulated machine.
 import server/scenarios { CommandResult, run_command }
-import ./model { Band, Entries, Entry, Few, Unknowns, affordable_limit }
+import ./cascade_model { can_complete }
+import ./model { Band, Entries, Entry, Few, Unknowns, affordable_limit, candidates }
 import ./printed { check_cascade, check_report, evaluate, number }
 import ./samples { SmallLimit, SmallSignals }
 
@@ -221,7 +222,51 @@ test "the printed cascade agrees with the model" (
   percent = [0.5, 30.0, 90.0, 99.9999][success - 1]
   with_tool(() => {
     output = report_for(entries, limit, unknowns, " --cascade --success {percent}")
-    check_cascade(output, entries, limit, unknowns, percent)
+    members = check_cascade(output, entries, limit, unknowns, percent)
+
+    // Naming the members that it begins with anyway changes nothing.
+    for count in 1..=members.size {
+      more = " --cascade --success {percent}{naming(members[..count])}"
+      expect report_for(entries, limit, unknowns, more) == output
+    }
+  })
+}
+
+fn naming(rows: [List<Int>]) -> Text {
+  rows.map(row => " --first {row.map(coefficient => "{coefficient}").join(",")}").join("")
+}
+
+fn negative(row: [Int]) -> List<Int> { row.map(coefficient => -coefficient) }
+
+type Slight = Int where -2 <= it <= 2
+
+test "named members are refused just when the model can't complete them, and else come first" (
+  entries: Entries,
+  reach: Few,
+  range: Few,
+  delay: Few,
+  offers: [[Slight; 4]; 5],
+) with scenarios {
+  metres = [0.0, 0.01, 0.5, 1e6]
+  unknowns = Unknowns { range: metres[range - 1], delay: metres[delay - 1] }
+  limit = affordable_limit(entries, reach)
+  all = candidates(entries, limit)
+  signals = entries.map(entry => entry.typed()).join(" ")
+  with_tool(() => {
+    var typed = List<List<Int>>(), first = List<List<Int>>()
+    for offer in offers {
+      row = offer[..entries.size].map(coefficient => Int(coefficient))
+      shown = all.first_where(each => [copy row, negative(row)].has(each.coefficients))
+      if shown is some(member) and can_complete(first + [member.coefficients], all) {
+        typed.push(row)
+        first.push(member.coefficients)
+        output = report_for(entries, limit, unknowns, " --cascade{naming(typed)}")
+        _ = check_cascade(output, entries, limit, unknowns, 99.9, first)
+      } else {
+        result = run_command("{signals} --limit {limit} --cascade{naming(typed + [row])}")
+        expect result.exit_code == 2 and result.stdout == "" and result.stderr.contains("--first")
+      }
+    }
   })
 }
 

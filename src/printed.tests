@@ -184,7 +184,15 @@ fn check_steps(lines: [Str], errors: Errors, members: [List<Int>], percent: F64)
   expect lines[3 + members.size] == "Safe at {percent}%: {safe} of {members.size}."
 }
 
-pub fn check_cascade(report: Str, entries: [Entry], limit: Int, unknowns: Unknowns, percent: F64) {
+// Returns the members, which have to begin with `first`.
+pub fn check_cascade(
+  report: Str,
+  entries: [Entry],
+  limit: Int,
+  unknowns: Unknowns,
+  percent: F64,
+  first: [List<Int>] = [],
+) -> List<List<Int>> {
   sections = report.split_text("\n\n").map(section => section.lines())
   expect sections.size == 5
   all = candidates(entries, limit)
@@ -194,6 +202,7 @@ pub fn check_cascade(report: Str, entries: [Entry], limit: Int, unknowns: Unknow
   check_formulas(sections[3], members)
   errors = errors_of(entries, unknowns)
   rows = members.map(member => copy member.coefficients)
-  expect rows == expected_cascade(errors, all)
+  expect rows == expected_cascade(errors, all, first)
   check_steps(sections[4], errors, rows, percent)
+  rows
 }
