@@ -50,7 +50,31 @@ for unknowns in '' '--range-error 0 --delay-error 1000000' \
   done
 done
 
-# A larger one is announced, and still done.
+# So it is from named members that are as large as they can be.
+for search in '--limit 100 --first 100,-99,100' \
+  '1278.75:2mm --limit 20 --first 19,19,20,-20 --first 19,-20,-19,-19' \
+  '1278.75:2mm 1191.795:1mm --limit 10 --first 10,10,9,10,-9'; do
+  expect_exit 0 1575.42:2mm 1176.45:2mm 1207.14:2mm $search --cascade
+  expect_line '^Safe at 99.9%: '
+done
+
+# After these, the best next members are dead ends, and each takes a search to rule out.
+expect_exit 0 1176.45:1mm 1191.795:0.05 1561.098:2mm 1278.75:2mm 1268.52:2mm --cascade \
+  --range-error 0 --delay-error 0 \
+  --first 0,-9,-9,10,-10 --first 0,-9,10,-10,-10 --first 0,-9,-10,-9,9
+expect_line '^ C1 0 9 9 -10 10 '
+
+# Nothing within the limit completes these.
+expect_exit 2 1575.42:2mm 1176.45:2mm 1207.14:2mm 1278.75:2mm --limit 20 --cascade \
+  --first 19,19,20,-20 --first 19,-20,-19,-19 --first 18,-18,19,18
+grep -q 'larger --limit' err || { echo "expected a dead end: $(cat err)"; exit 1; }
+
+# With every member named there's nothing to search for, even at the largest limit.
+expect_exit 0 1575.42:0.01 1227.60:0.01 --limit 1000000000 --cascade \
+  --first 1000000000,-999999999 --first -999999999,999999998
+expect_line '^ C2 999999999 -999999998 '
+
+# A larger cascade is announced, and still done.
 expect_exit 0 1575.42:0.01 1227.60:0.01 1176.45:0.01 --limit 400 --cascade
 expect_line '^Safe at 99.9%: 2 of 3'
 grep -q 'may take very long' err || { echo "expected a warning"; exit 1; }
