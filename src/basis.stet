@@ -70,6 +70,14 @@ pub fn Basis.new(count: Size) -> Basis {
   Basis { rows, columns }
 }
 
+// No member comes twice.
+pub proof fn members_differ(set: Basis, place: Int) {
+  require 0 <= place < set.rows.size
+  claim not set.rows[..place].has(set.rows[place])
+
+  prove dot(set.rows[place], values(set.columns[place])) == 1
+}
+
 // The factors that give one signal's count from the members' counts, with the members in `order`.
 pub fn Basis.formula(self, order: [Int], signal: Size) -> List<Integer> {
   proved require is_permutation(order, range_list(0, @rows.size)) and signal < @rows.size

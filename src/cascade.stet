@@ -2,7 +2,7 @@
 part proofs/cascade
 
 import big { Integer }
-import ./basis { Basis, Draft, members_are_not_enough }
+import ./basis { Basis, Draft, members_are_not_enough, members_differ }
 import ./combination { Carriers }
 import ./covariance { Covariance }
 import ./member { Pool, best_member }
@@ -25,7 +25,9 @@ pub fn plan_cascade(pool: Pool, start: Draft) -> Basis? {
   claim terminates
 
   // The signals themselves make one.
-  prove is_within(Basis(pool.carriers.count()), pool.carriers, pool.limit)
+  _signals = Basis(pool.carriers.count())
+  prove is_within(_signals, pool.carriers, pool.limit)
+
   var errors = copy pool.errors
   spec var factor = Factor { value: 1 }
   for place, row in start.members {
@@ -51,6 +53,19 @@ pub spec fn is_cascade(pool: Pool, first: [List<Int>], set: Basis) -> Bool {
 // The set has a member for each signal, and each is within the limit and has a wavelength.
 pub spec fn is_within(set: Basis, carriers: Carriers, limit: Int) -> Bool {
   set.rows.size == carriers.count() and every row in set.rows { is_allowed(carriers, limit, row) }
+}
+
+// Beginning with the members that would have been chosen anyway leads to the same set.
+pub proof fn naming_changes_nothing(pool: Pool, unnamed: Basis, named: Basis, count: Int) {
+  require is_cascade(pool, [], unnamed), 0 <= count <= unnamed.rows.size
+  require is_cascade(pool, unnamed.rows[..count], named)
+  decreases unnamed.rows.size - count
+  claim named.rows == unnamed.rows
+
+  if count < unnamed.rows.size {
+    only_one_is_best(pool, unnamed, named, count)
+    naming_changes_nothing(pool, unnamed, named, count + 1)
+  }
 }
 
 // Of all the sets that have the members before this place, none has a further member with a smaller

@@ -83,6 +83,13 @@ fn analyse(carriers: Carriers, start: Draft, options: Options) -> Text? {
   proved require begins_with(start.members, options.first)
   proved require every row in start.members { is_allowed(carriers, options.limit, row) }
 
+  // The set that's shown begins with the named combinations, and is shown in that order.
+  claim before report.set_section(_, set, _, _, _, listing) {
+    begins_with(set.rows, options.first) and (options.first.is_empty() or listing == :as_fixed)
+  }
+
+  claim if options.first.is_empty() { result is not none }
+
   tradeoffs = best_tradeoffs(carriers, options.limit)
   uncertainty = Uncertainty { range: options.range_error, first_delay: options.delay_error }
   (basis, order) = if options.cascade {

@@ -1,7 +1,9 @@
 // Reads the combinations that the analyst names as a cascade's first members.
-import ./basis { Basis, Draft }
+import ./basis { Basis, Draft, members_differ }
+import ./cascade { is_within }
 import ./combination { Carriers }
 import ./tradeoffs { Limit, is_allowed, negative_is_allowed }
+import ./vector { dot_negated }
 
 pub table Mistake | message: Str {
   malformed       | "expected one whole number for each signal, with commas between them"
@@ -36,10 +38,32 @@ pub fn read_draft(texts: [Text], carriers: Carriers, limit: Limit) -> Draft {
       and every row in result.members { is_allowed(carriers, limit, row) }
   }
 
+  // They're only refused if no set begins with them.
+  claim every set: Basis {
+    if is_within(set, carriers, limit) and begins_with(set.rows, texts) { succeeds }
+  }
+
   var draft = Draft(Basis(carriers.count()))
-  for text in texts {
+  for place, text in texts {
+    invariant draft.columns.size == carriers.count() and draft.members.size == place
+    invariant begins_with(draft.members, texts[..place])
+    invariant every row in draft.members { is_allowed(carriers, limit, row) }
+    invariant every set: Basis {
+      if is_within(set, carriers, limit) and begins_with(set.rows, texts) {
+        set.rows[..place] == draft.members
+      }
+    }
+
     if draft.open_places() == 0 { fail Refusal { text, mistake: :too_many } }
     row = read_member(text, carriers, limit) catch mistake { fail Refusal { text, mistake } }
+    prove every set: Basis {
+      if is_within(set, carriers, limit) and begins_with(set.rows, texts) {
+        set.rows[place] == row and set.extends(draft) and not draft.members.has(row)
+      }
+    } by {
+      members_differ(set, place)
+    }
+
     if draft.members.has(row) { fail Refusal { text, mistake: :repeated } }
     draft = draft.with_member(row) else fail Refusal { text, mistake: :no_set }
   }
@@ -51,11 +75,24 @@ pub fn read_draft(texts: [Text], carriers: Carriers, limit: Limit) -> Draft {
 // positive frequency.
 fn read_member(text: Str, carriers: Carriers, limit: Limit) -> List<Int> {
   claim if succeeds { names(text, result) and is_allowed(carriers, limit, result) }
+  claim every other: List<Int> {
+    if names(text, other) and is_allowed(carriers, limit, other) { succeeds and result == other }
+  }
 
   parts = text.split(',').list()
   if parts.size != carriers.count() { fail Mistake.malformed }
   var row = List<Int>()
   for part in parts { row.push(part.to_int() else fail Mistake.malformed) }
+  prove every other: List<Int> {
+    if names(text, other) {
+      other == row
+        or (other == row.map(coefficient => -coefficient)
+          and carriers.measures(other).lane == -carriers.measures(row).lane)
+    }
+  } by {
+    if other != row { dot_negated(row, other, carriers.lanes) }
+  }
+
   if not row.all(coefficient => -limit <= coefficient <= limit) { fail Mistake.beyond_limit }
 
   lane = carriers.lane(row)

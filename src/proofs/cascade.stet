@@ -93,6 +93,22 @@ proof fn best_of_the_rest(
   }
 }
 
+proof fn only_one_is_best(pool: Pool, a: Basis, b: Basis, place: Int) {
+  require is_within(a, pool.carriers, pool.limit), is_within(b, pool.carriers, pool.limit)
+  require 0 <= place < a.rows.size, a.rows[..place] == b.rows[..place]
+  require is_best_at(pool, a.rows, place), is_best_at(pool, b.rows, place)
+  claim a.rows[place] == b.rows[place]
+
+  members_differ(a, place)
+  members_differ(b, place)
+  spec fixed = a.rows[..place]
+  spec x = a.rows[place]
+  spec y = b.rows[place]
+  prove fixed.all(row => a.rows.has(row)) and fixed.all(row => b.rows.has(row))
+  prove not pool.prefers(x, pool.errors.after(fixed, x, x), y, pool.errors.after(fixed, y, y))
+  prove not pool.prefers(y, pool.errors.after(fixed, y, y), x, pool.errors.after(fixed, x, x))
+}
+
 // Every row of this size that's within the limit.
 spec fn all_rows(limit: Int, size: Int) -> [List<Int>] {
   if size <= 0 { return [[]] }
