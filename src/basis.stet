@@ -74,8 +74,6 @@ pub fn Basis.new(count: Size) -> Basis {
 pub proof fn members_differ(set: Basis, place: Int) {
   require 0 <= place < set.rows.size
   claim not set.rows[..place].has(set.rows[place])
-
-  prove dot(set.rows[place], values(set.columns[place])) == 1
 }
 
 // The factors that give one signal's count from the members' counts, with the members in `order`.

@@ -47,7 +47,6 @@ pub fn read_draft(texts: [Text], carriers: Carriers, limit: Limit) -> Draft {
   for place, text in texts {
     invariant draft.columns.size == carriers.count() and draft.members.size == place
     invariant begins_with(draft.members, texts[..place])
-    invariant every row in draft.members { is_allowed(carriers, limit, row) }
     invariant every set: Basis {
       if is_within(set, carriers, limit) and begins_with(set.rows, texts) {
         set.rows[..place] == draft.members

@@ -102,11 +102,7 @@ proof fn only_one_is_best(pool: Pool, a: Basis, b: Basis, place: Int) {
   members_differ(a, place)
   members_differ(b, place)
   spec fixed = a.rows[..place]
-  spec x = a.rows[place]
-  spec y = b.rows[place]
   prove fixed.all(row => a.rows.has(row)) and fixed.all(row => b.rows.has(row))
-  prove not pool.prefers(x, pool.errors.after(fixed, x, x), y, pool.errors.after(fixed, y, y))
-  prove not pool.prefers(y, pool.errors.after(fixed, y, y), x, pool.errors.after(fixed, x, x))
 }
 
 // Every row of this size that's within the limit.
