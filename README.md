@@ -52,6 +52,7 @@ Build it with `stet release -o out/carriers`. Give each signal as `MHZ:NOISE`, w
 | `--delay-error METRES` | 0.1 | How well the first signal's delay is known. It only affects the set and the cascade |
 | `--cascade` | off | Picks a set whose counts are fixed one after another |
 | `--success PERCENT` | 99.9 | The chance that makes a count safe, above 0 and below 100. It needs `--cascade` |
+| `--first K1,K2,...` | none | Begins the cascade with this combination. It may be given up to once for each signal, and needs `--cascade` |
 
 It exits with 2 for a mistake on the command line, and with 3 if it can't write its output.
 
@@ -89,12 +90,25 @@ Each count that's fixed sharpens the range and the delay for the next. With `--c
 
 Chances are rounded down, and never show more than 99.9999. The exit code is 0 however few counts are safe. For a range or a delay that you don't know, enter 1000000.
 
-Each member has the least step error of all the combinations within the limit, listed or beaten, with which the set can still be completed within it. A listed combination wins a tie, then the least error alone, and then the greater coefficient of N1, of N2, and so on. Errors are compared exactly. Any member that's beaten is marked as above.
+Each member that you don't name has the least step error of all the combinations within the limit, listed or beaten, with which the set can still be completed within it. A listed combination wins a tie, then the least error alone, and then the greater coefficient of N1, of N2, and so on. Errors are compared exactly. Any member that's beaten is marked as above.
+
+### Starting from your own combinations
+`--first` names a member by its coefficients, in the order of the signals. For a GPS receiver that fixes L2 - L5 and then L1 - L2:
+
+    $ out/carriers 1575.42:0.01 1227.60:0.01 1176.45:0.01 --cascade --first 0,1,-1 --first 1,-1,0
+
+The named combinations come first, in your order, even if they're beaten or another has a smaller step error. They get the same figures and notes as any member, and the rest are chosen as above. One with a negative frequency is shown as its negative, so `-1,1,0` becomes 1, -1, 0.
+
+The set still has to convert back and stay within the limit. So the command exits with 2, and prints no report, if:
+- A value isn't one whole number for each signal, or there are more values than signals.
+- A combination has a coefficient beyond the limit, has no wavelength, or is named twice.
+- No set that has the named combinations converts back to whole counts. That's so of `2,-2,0`, and of `1,-1,0` with `1,1,0`.
+- Only a combination beyond the limit could complete the set. A larger `--limit` mends that.
 
 ## Speed
 With real signals, three at a limit of 1,000, four at 100 or five at 20 take a few seconds at most. Five at 100 take a minute or two, and eight take over a minute at the default limit. The time climbs steeply with the limit and with each further signal, and is worse for frequencies that share no large factor. The command warns before a search that may be long.
 
-A cascade takes longer, so it's warned of sooner. Three real signals at a limit of 100, four at 20 or five at 10 take two seconds at most, and six at 10 take about 15. Its time grows as the limit does for two signals, as its square for three, and so on. Absurd errors such as 1e308 m make it some 30 times slower.
+A cascade takes longer, so it's warned of sooner. Three real signals at a limit of 100, four at 20 or five at 10 take two seconds at most, and six at 10 take about 15. Its time grows as the limit does for two signals, as its square for three, and so on. Absurd errors such as 1e308 m make it some 30 times slower. `--first` makes little difference, unless several named members have coefficients near the limit and lead the planner into dead ends. The slowest such case that was found at those three sizes took 5 s, and larger ones may be slowed more.
 
 ## What's proved
 For any signals and any limit, with exact arithmetic. A combination here is one that has a wavelength.
@@ -121,7 +135,10 @@ For any signals and any limit, with exact arithmetic. A combination here is one 
 - No exchange of one member or several helps. Any other set of listed combinations and original signals that converts back takes in, for each member that it drops, one that's no better. Here a listed combination is better than a beaten signal, and otherwise a smaller error is better.
 
 **The cascade**
-- There's always one. At no step would another combination that still allows a set have a smaller step error, or an equal one and win the tie. This starts from the covariances of the signals' errors. Working those out from the entered figures is only tested.
+- Without `--first`, there's always one. With it, there's one just when some set within the limit converts back and begins with the named combinations.
+- It begins with the named combinations, in their order, each as it was typed or as its negative.
+- Naming the members that it would have begun with anyway gives the same members in the same order. That the rest of the report is the same is only tested.
+- At no step after the named members would another combination that still allows a set have a smaller step error, or an equal one and win the tie. This starts from the covariances of the signals' errors. Working those out from the entered figures is only tested.
 - The steps that are counted as safe are the first ones whose chance so far passes the comparison with `--success`, up to the first that doesn't. The chances and that comparison are floats, and are only tested.
 
 The search and both ways of choosing a set come to an end.
@@ -137,7 +154,7 @@ Indexes and sums in fixed-width integers are checked as the program runs, where 
 ## What's only tested
 - The printed report. A test draws up to four signals, with real and extreme frequencies and noise in both units, runs the command and reads its output back. It compares every row, figure, note and formula, their order and the choice of set with a separate model, which tries every combination in exact fractions (src/model.tests, src/printed.tests). The drawn limits go up to 24 for two signals, 5 for three and 2 for four.
 - That no combination is listed twice, by the same test.
-- The printed cascade, in the same way, with errors from 0 to a million metres. Its model takes step errors from determinants and chances from Simpson's rule (src/cascade_model.tests). That covers the order of the members, every figure, the `safe` notes and the last line.
+- The printed cascade, in the same way, with errors from 0 to a million metres. Its model takes step errors from determinants and chances from Simpson's rule (src/cascade_model.tests). That covers the order of the members, every figure, the `safe` notes and the last line. It's run with named members too, with those that have to be refused, and with those that would have been chosen anyway.
 - Reading `--success`, and chances that come very close to it or to 100%, by examples.
 - The column titles and layout, the options and their defaults, the messages and the exit codes, by examples.
 - That large searches finish in practice, by test/run.sh.
