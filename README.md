@@ -108,7 +108,7 @@ The set still has to convert back and stay within the limit. So the command exit
 ## Speed
 With real signals, three at a limit of 1,000, four at 100 or five at 20 take a few seconds at most. Five at 100 take a minute or two, and eight take over a minute at the default limit. The time climbs steeply with the limit and with each further signal, and is worse for frequencies that share no large factor. The command warns before a search that may be long.
 
-A cascade takes longer, so it's warned of sooner. Three real signals at a limit of 100, four at 20 or five at 10 take two seconds at most, and six at 10 take about 15. Its time grows as the limit does for two signals, as its square for three, and so on. Absurd errors such as 1e308 m make it some 30 times slower. `--first` makes little difference, unless several named members have coefficients near the limit and lead the planner into dead ends. The slowest such case that was found at those three sizes took 5 s, and larger ones may be slowed more.
+A cascade takes longer, so it's warned of sooner. Three real signals at a limit of 100, four at 20 or five at 10 take two seconds at most, and six at 10 take about 15. Its time grows as the limit does for two signals, as its square for three, and so on. Absurd errors such as 1e308 m make it some 30 times slower. `--first` makes little difference, unless several named members have coefficients near the limit and lead the planner into dead ends. Then even five signals at 10 can take over five minutes, with no warning (see REVIEWS.md).
 
 ## What's proved
 For any signals and any limit, with exact arithmetic. A combination here is one that has a wavelength.
@@ -119,7 +119,7 @@ For any signals and any limit, with exact arithmetic. A combination here is one 
 
 **The tradeoffs**
 - No listed combination is beaten by another within the limit, whether noise and delay are compared in cycles or in metres.
-- Every combination within the limit is listed, or is beaten by one that is. A combination and its negative count as one.
+- Every combination within the limit is listed, or is beaten in cycles by one that is. One that only wins in metres isn't listed. A combination and its negative count as one.
 - Every listed one is within the limit and has a wavelength, and the longest wavelengths come first.
 - The table has a row for each, with its coefficients, and with the note `delay-free` just when Σ k/f is exactly zero.
 - The line `No combination within this limit is delay-free.` is chosen just when that's true of every combination within the limit, listed or not.
@@ -127,25 +127,26 @@ For any signals and any limit, with exact arithmetic. A combination here is one 
 **The set, with or without `--cascade`**
 - It has one member for each signal. Each is within the limit and has a wavelength.
 - The factors in its formulas give back the original cycle counts, whatever those are, and in whichever order the members are shown.
-- A member's notes say `beaten` just when something within the limit beats it, and `delay-free` just when it is.
+- A member's notes say `beaten` just when something within the limit beats it in cycles, and `delay-free` just when it is.
 
 **The set without `--cascade`**
 - Each member is a listed combination or an original signal.
 - If the listed combinations alone hold a set that converts back, then no member is beaten, and no such set has a smaller largest error.
-- No exchange of one member or several helps. Any other set of listed combinations and original signals that converts back takes in, for each member that it drops, one that's no better. Here a listed combination is better than a beaten signal, and otherwise a smaller error is better.
+- Swapping members for other listed combinations or original signals doesn't help. If the set still converts back, the worst that came in is no better than the worst that went out. A listed combination counts as better than a beaten signal, and otherwise a smaller error is better.
 
 **The cascade**
 - Without `--first`, there's always one. With it, there's one just when some set within the limit converts back and begins with the named combinations.
 - It begins with the named combinations, in their order, each as it was typed or as its negative.
 - Naming the members that it would have begun with anyway gives the same members in the same order. That the rest of the report is the same is only tested.
-- At no step after the named members would another combination that still allows a set have a smaller step error, or an equal one and win the tie. This starts from the covariances of the signals' errors. Working those out from the entered figures is only tested.
-- The steps that are counted as safe are the first ones whose chance so far passes the comparison with `--success`, up to the first that doesn't. The chances and that comparison are floats, and are only tested.
+- Each member after the named ones has the least step error of all that still allow a set, with ties settled as above. Working out the signals' errors, and how they vary together, from the figures that you entered is only tested.
+- Steps count as safe until the chance so far falls short of `--success`. Only that counting is proved. Working out the chances, comparing them with `--success` and marking the rows `safe` are only tested.
 
-The search and both ways of choosing a set come to an end.
+The search and both ways of choosing a set come to an end. How soon isn't proved.
 
 ### Where the proofs stop
-- They start from the arguments after the options have been split off, and end at the tradeoffs' cells, the notes and the formulas' factors. Putting those together into the printed text is only tested.
-- They say nothing about the figures, which are floats, and that includes the error by which the set is chosen without `--cascade`.
+- They start from the arguments after the options have been split off, and end at the tradeoffs' rows, the `beaten` and `delay-free` notes and the formulas' factors. Putting those together into the printed text is only tested.
+- Each stage is proved for what it's given. That every stage gets your limit, errors and percentage, and the tradeoffs and set from the stages before it, is partly proved and otherwise only tested.
+- They say nothing about the printed wavelengths, noise, delays, errors and chances, which are floats. Without `--cascade`, the set is chosen by those unproved errors.
 - They cover runs that don't stop on a run-time check, and they rely on the claims of Stet's libraries for decimals and big integers.
 
 ## What's checked at run time
