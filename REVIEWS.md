@@ -1,5 +1,32 @@
 # Reviews
 
+## 2027-01-09, at 17f29d2
+One new bug, which is about speed. No wrong answer or panic was seen. The review below kept to small limits and to `--first`, so this one tried large limits and more signals. The code hasn't changed since, so that review's bug is still open.
+
+### Bug: three real signals can take minutes in one order, and a second in another
+    carriers 2492.028:2mm 1602:2mm 1246:2mm --limit 1000
+
+These are NavIC's S band and GLONASS L1 and L2, from the highest frequency down.
+
+**Right answer:** the report, in seconds. README.md says that three real signals at a limit of 1,000 "take a few seconds at most", and that the command warns before a search that may be long. Entered as `1602:2mm 1246:2mm 2492.028:2mm`, the same signals give the same 26 tradeoffs in 1 s.
+
+**What it did:** it printed nothing, and no warning, for 1 min 31 s. The tradeoffs were then right: they match those of a separate program that tries all 8 billion combinations, in 29 s.
+
+It doesn't need the S band. Three GLONASS signals (L2OC, and L2 channels 5 and 0) took 2 min 25 s, also with no warning and the right list. With the last two swapped, they take 0.6 s:
+
+    carriers 1248.06:2mm 1248.1875:2mm 1246:2mm --limit 1000
+
+Those times are the release build's, and tmp/main is a little slower. Such input is uncommon. Of the 364 ways to pick three of 14 real frequencies, each in one order, only the first case took over 5 s. Of 26 runs that began with two GLONASS signals about 0.12 MHz apart, 5 took over ten seconds. The first case takes 2 s at limit 400.
+
+### For the owner to decide
+1. **Should `--success 99.9%` be read, or get a clearer message?** The report itself writes `Safe at 99.9%`. Typing that is refused with `--success has to be above 0 and below 100`, which it is.
+
+### What else was tried
+- 4,000 random runs with two to eight signals, half of them cascades, at limits up to 20,000 for two, 300 for three and 40 for four. A new model in exact fractions checked the tradeoffs' and the members' figures and notes, the formulas and the chances. For two and three signals it also checked the choice of set without `--cascade`, which rests on floats. Nothing differed. Reordering the signals after the first changed neither the tradeoffs nor a cascade's figures.
+- About 2,800 timed cascades without `--first`, at the three quick sizes and just below the warning, with noise up to 10,000 times as large on one signal as on another. The quick sizes took 0.7 s at most, and the others 4 s.
+- About 40,000 timed runs with four to six signals at small limits, to make choosing the set slow. None took over 0.2 s. Five real signals at 20 took 1 s at most, and two at limits up to 2.5 million took 9 s. Four at 100 took up to 16 s, but with a warning.
+- Options that were repeated, joined by `=`, misspelt, left without a value or put among the signals, and a closed or full standard error.
+
 ## 2027-01-08, at 884aca3
 One bug, which is about speed. No wrong answer or panic was seen.
 
