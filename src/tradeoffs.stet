@@ -1,7 +1,8 @@
 // Finds the combinations that no other within the limit beats.
 //
 // The search splits the range of coefficients into ever smaller boxes. It skips a box if even the
-// best cost that the box could hold is beaten by a combination that has been found.
+// best cost that the box could hold is beaten by a combination that has been found. So it's only
+// quick if good ones are found early, and it works outwards from small limits to make sure of that.
 part proofs/tradeoffs
 
 import big { Integer }
@@ -111,11 +112,7 @@ pub fn best_tradeoffs(carriers: Carriers, limit: Limit) -> List<Combination> {
   claim every i in 1..result.size { result[i - 1].cost.lane <= result[i].cost.lane }
   claim terminates
 
-  var found = List<Combination>()
-  low = Corner(carriers, -limit)
-  high = Corner(carriers, limit)
-  proof no_variance_around_zero(carriers, low.coefficients, high.coefficients)
-  search(carriers, low, high, Integer.from_int(0), edit found)
+  var found = search_outwards(carriers, limit)
   proof front_is_best(carriers, limit, found)
   spec unsorted = found
   put_in_order(edit found)
@@ -157,10 +154,32 @@ fn is_listed_before(a: Combination, b: Combination) -> Bool {
   if noise_order != 0 { noise_order < 0 } else { a.coefficients > b.coefficients }
 }
 
-// Updates `found` with the combinations in the box from `low` to `high`. `variance` is the least
-// that any of them has.
+// The best within half the limit rule out nearly all the rest. Without them, the search could go
+// through a whole corner of the range that has nothing good, and keep much of it for a while.
+fn search_outwards(carriers: Carriers, limit: Size) -> List<Combination> {
+  decreases limit
+  claim is_front(carriers, result)
+  claim every member in result { is_allowed(carriers, limit, member.coefficients) }
+  claim covers(carriers, limit, result)
+
+  if limit == 0 {
+    proof zero_allows_nothing(carriers)
+    return []
+  }
+
+  var found = search_outwards(carriers, limit / 2)
+  low = Corner(carriers, -limit)
+  high = Corner(carriers, limit)
+  proof no_variance_around_zero(carriers, low.coefficients, high.coefficients)
+  search(carriers, limit / 2, low, high, Integer.from_int(0), edit found)
+  found
+}
+
+// Updates `found` with the combinations in the box from `low` to `high`, apart from those within
+// the limit `done`, which it has had already. `variance` is the least that any in the box has.
 fn search(
   carriers: Carriers,
+  done: Size,
   low: Corner,
   high: Corner,
   take variance: Integer,
@@ -169,7 +188,7 @@ fn search(
   proved require low.is_measured(carriers) and high.is_measured(carriers)
   proved require is_in_box(low.coefficients, low.coefficients, high.coefficients)
   proved require variance.value() == least_variance(carriers, low.coefficients, high.coefficients)
-  proved require is_front(carriers, found)
+  proved require is_front(carriers, found) and covers(carriers, done, found)
   decreases high.coefficients.sum() - low.coefficients.sum()
   claim is_front(carriers, found)
   claim every member in found {
@@ -196,6 +215,9 @@ fn search(
 
   // A negative frequency is the mirror image of a positive one, and zero has no wavelength.
   if high.lane <= 0 { return }
+  if low.coefficients.all(each => each >= -done) and high.coefficients.all(each => each <= done) {
+    return
+  }
 
   // Nothing in the box does better than this in any way. For a box of one, it's the true cost.
   best = Cost { lane: max(low.lane, 1), variance, delay: distance_from_zero(low.delay, high.delay) }
@@ -230,13 +252,13 @@ fn search(
 
   // The half that's nearer to zero goes first, since its low noise rules out the most.
   if middle >= 0 {
-    search(carriers, low, lower_high, best.variance, edit found)
+    search(carriers, done, low, lower_high, best.variance, edit found)
     rise = weight.mul_int(least_square(middle + 1, last) - before)
-    search(carriers, upper_low, high, best.variance.add(rise), edit found)
+    search(carriers, done, upper_low, high, best.variance.add(rise), edit found)
   } else {
-    search(carriers, upper_low, high, best.variance, edit found)
+    search(carriers, done, upper_low, high, best.variance, edit found)
     rise = weight.mul_int(least_square(first, middle) - before)
-    search(carriers, low, lower_high, best.variance.add(rise), edit found)
+    search(carriers, done, low, lower_high, best.variance.add(rise), edit found)
   }
 }
 

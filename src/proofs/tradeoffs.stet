@@ -19,6 +19,17 @@ spec fn is_front(carriers: Carriers, found: [Combination]) -> Bool {
   }
 }
 
+// Nothing within the limit is missed.
+spec fn covers(carriers: Carriers, limit: Int, found: [Combination]) -> Bool {
+  every other: List<Int> {
+    if is_allowed(carriers, limit, other) { accounts_for(carriers, found, other) }
+  }
+}
+
+proof fn zero_allows_nothing(carriers: Carriers) {
+  claim every row: List<Int> { not is_allowed(carriers, 0, row) }
+}
+
 spec fn is_in_box(point: [Int], low: [Int], high: [Int]) -> Bool {
   point.size == low.size
     and point.size == high.size
@@ -119,10 +130,7 @@ proof fn scaled_down(a: Int, b: Int, small: Int, large: Int) {
 proof fn front_is_best(carriers: Carriers, limit: Int, found: [Combination]) {
   require is_front(carriers, found)
   require every member in found { is_allowed(carriers, limit, member.coefficients) }
-  require every other: List<Int> {
-    if is_allowed(carriers, limit, other) { accounts_for(carriers, found, other) }
-  }
-
+  require covers(carriers, limit, found)
   claim is_best_list(carriers, limit, found)
 }
 
