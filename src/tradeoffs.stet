@@ -7,6 +7,7 @@ part proofs/tradeoffs
 
 import big { Integer }
 import ./combination { Carriers, Combination, Cost, Measures }
+import ./front { Front }
 import ./vector { dot, dot_le, dot_negated, dot_with_item, squares, values }
 
 // The top of this range keeps the square of a coefficient in an Int.
@@ -112,7 +113,7 @@ pub fn best_tradeoffs(carriers: Carriers, limit: Limit) -> List<Combination> {
   claim every i in 1..result.size { result[i - 1].cost.lane <= result[i].cost.lane }
   claim terminates
 
-  var found = search_outwards(carriers, limit)
+  var found = search_outwards(carriers, limit).members
   proof front_is_best(carriers, limit, found)
   spec unsorted = found
   put_in_order(edit found)
@@ -156,15 +157,15 @@ fn is_listed_before(a: Combination, b: Combination) -> Bool {
 
 // The best within half the limit rule out nearly all the rest. Without them, the search could go
 // through a whole corner of the range that has nothing good, and keep much of it for a while.
-fn search_outwards(carriers: Carriers, limit: Size) -> List<Combination> {
+fn search_outwards(carriers: Carriers, limit: Size) -> Front {
   decreases limit
-  claim is_front(carriers, result)
-  claim every member in result { is_allowed(carriers, limit, member.coefficients) }
-  claim covers(carriers, limit, result)
+  claim is_front(carriers, result.members)
+  claim every member in result.members { is_allowed(carriers, limit, member.coefficients) }
+  claim covers(carriers, limit, result.members)
 
   if limit == 0 {
     proof zero_allows_nothing(carriers)
-    return []
+    return Front()
   }
 
   var found = search_outwards(carriers, limit / 2)
@@ -183,25 +184,28 @@ fn search(
   low: Corner,
   high: Corner,
   take variance: Integer,
-  edit found: List<Combination>,
+  edit found: Front,
 ) {
   proved require low.is_measured(carriers) and high.is_measured(carriers)
   proved require is_in_box(low.coefficients, low.coefficients, high.coefficients)
   proved require variance.value() == least_variance(carriers, low.coefficients, high.coefficients)
-  proved require is_front(carriers, found) and covers(carriers, done, found)
+  proved require is_front(carriers, found.members) and covers(carriers, done, found.members)
   decreases high.coefficients.sum() - low.coefficients.sum()
-  claim is_front(carriers, found)
-  claim every member in found {
-    (old found).has(member) or is_in_box(member.coefficients, low.coefficients, high.coefficients)
+  claim is_front(carriers, found.members)
+  claim every member in found.members {
+    (old found.members).has(member)
+      or is_in_box(member.coefficients, low.coefficients, high.coefficients)
   }
 
   claim every other: List<Int> {
-    if accounts_for(carriers, old found, other) { accounts_for(carriers, found, other) }
+    if accounts_for(carriers, old found.members, other) {
+      accounts_for(carriers, found.members, other)
+    }
   }
 
   claim every other: List<Int> {
     if is_in_box(other, low.coefficients, high.coefficients) and carriers.measures(other).lane > 0 {
-      accounts_for(carriers, found, other)
+      accounts_for(carriers, found.members, other)
     }
   }
 
@@ -221,7 +225,7 @@ fn search(
 
   // Nothing in the box does better than this in any way. For a box of one, it's the true cost.
   best = Cost { lane: max(low.lane, 1), variance, delay: distance_from_zero(low.delay, high.delay) }
-  if found.any(rival => rival.cost.beats(best)) { return }
+  if found.beats(best) { return }
 
   side = widest_side(low.coefficients, high.coefficients) else {
     prove low.coefficients == high.coefficients
@@ -263,17 +267,21 @@ fn search(
 }
 
 // Adds a combination that none of those found beats, and drops those that it beats.
-fn admit(carriers: Carriers, take newcomer: Combination, edit found: List<Combination>) {
-  proved require is_front(carriers, found) and is_true(carriers, newcomer)
-  proved require every rival in found { not rival.cost.value().is_better(newcomer.cost.value()) }
-  claim is_front(carriers, found) and found.has(old newcomer)
-  claim every member in found { (old found).has(member) or member == old newcomer }
-  claim every other: List<Int> {
-    if accounts_for(carriers, old found, other) { accounts_for(carriers, found, other) }
+fn admit(carriers: Carriers, take newcomer: Combination, edit found: Front) {
+  proved require is_front(carriers, found.members) and is_true(carriers, newcomer)
+  proved require every rival in found.members {
+    not rival.cost.value().is_better(newcomer.cost.value())
   }
 
-  found.retain(rival => not newcomer.cost.beats(rival.cost))
-  found.push(newcomer)
+  claim is_front(carriers, found.members) and found.members.has(old newcomer)
+  claim every member in found.members { (old found.members).has(member) or member == old newcomer }
+  claim every other: List<Int> {
+    if accounts_for(carriers, old found.members, other) {
+      accounts_for(carriers, found.members, other)
+    }
+  }
+
+  found.add(newcomer)
 }
 
 // The least square of a number from `first` to `last`.

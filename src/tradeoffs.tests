@@ -87,3 +87,7 @@ test "a cascade is announced sooner, but not at the sizes that have to be quick"
   (count, limit) = each((3, 100), (4, 20), (5, 10))
   expect not may_be_slow(count, limit, is_cascade: true)
 }
+
+test "three GLONASS channels have thousands of tradeoffs, which are still found quickly" {
+  expect listed(carriers_of("1599.1875:2mm 1604.8125:2mm 1602:2mm"), 1000).size == 1952
+}
