@@ -5,9 +5,11 @@
 part proofs/member
 
 import big { Integer }
-import ./basis { Draft, last_share_is_one }
+import ./basis { Basis, Draft, last_share_is_one }
+import ./cascade { is_within }
 import ./combination { Carriers, Combination }
 import ./covariance { Covariance }
+import ./dead_end { is_dead_end }
 import ./errors { count_errors }
 import ./figures { Uncertainty }
 import ./squares { Square, Squares, first_terms_bound, grows_outwards, total }
@@ -48,6 +50,13 @@ pub spec fn Pool.prefers(self, a: [Int], a_step: Int, b: [Int], b_step: Int) -> 
   a_step < b_step or (a_step == b_step and @wins_tie(a, b))
 }
 
+// The row is a new member of some set within the limit that has all of the draft's.
+pub spec fn Pool.could_add(self, draft: Draft, row: [Int]) -> Bool {
+  not draft.members.has(row) and any set: Basis {
+    is_within(set, @carriers, @limit) and set.extends(draft) and set.rows.has(row)
+  }
+}
+
 // `step` and `alone` are variances, with and without the earlier members' counts.
 data Candidate { row: List<Int>, step: Integer, is_listed: Bool, alone: Integer }
 
@@ -67,8 +76,8 @@ data Search {
   ceiling: Integer?,  // nothing that the draft could take has a larger step
 }
 
-// The best combination that the draft can take, apart from those that are ruled out. `errors` is
-// what's left once the draft's members are fixed.
+// The best combination that the draft can take, apart from those that are ruled out, and perhaps
+// other dead ends. `errors` is what's left once the draft's members are fixed.
 pub fn best_member(
   pool: Pool,
   draft: Draft,
@@ -82,9 +91,7 @@ pub fn best_member(
   }
 
   claim every other: List<Int> {
-    if is_allowed(pool.carriers, pool.limit, other)
-        and draft.could_take(other)
-        and not ruled_out.has(other) {
+    if pool.could_add(draft, other) and not ruled_out.has(other) {
       result is some(row)
         and not pool.prefers(other, errors.between(other, other), row, errors.between(row, row))
     }
@@ -201,5 +208,11 @@ fn Search.consider(self, row: [Int], step: Integer, edit best: Candidate?) {
   }
 
   if best is some(rival) and not candidate.precedes(rival) { return }
-  if @draft.with_member(row) is not none { best = candidate }
+  larger = @draft.with_member(row) else return
+
+  // Most cascades meet no dead end, but after one there may be thousands, and it would take a
+  // search to rule out each.
+  may_be_dead_end = larger.open_places() == 1 and not @ruled_out.is_empty()
+  if may_be_dead_end and is_dead_end(@pool.carriers, @pool.limit, larger) { return }
+  best = candidate
 }

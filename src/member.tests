@@ -1,4 +1,3 @@
-import ./basis { Basis }
 import ./samples { carriers_of, gps }
 
 fn pool_of(carriers: Carriers, limit: Limit, listed: [List<Int>] = []) -> Pool {

@@ -68,9 +68,7 @@ proof fn best_of_the_rest(
   spec row = members[place]
 
   require every other: List<Int> {
-    if is_allowed(pool.carriers, pool.limit, other)
-        and draft.could_take(other)
-        and not ruled_out.has(other) {
+    if pool.could_add(draft, other) and not ruled_out.has(other) {
       not pool.prefers(other, errors.between(other, other), row, errors.between(row, row))
     }
   }

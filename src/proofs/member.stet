@@ -12,9 +12,7 @@ spec fn Search.is_sound(self) -> Bool {
 }
 
 spec fn Search.competes(self, row: [Int]) -> Bool {
-  is_allowed(@pool.carriers, @pool.limit, row)
-    and @draft.could_take(row)
-    and not @ruled_out.has(row)
+  @pool.could_add(@draft, row) and not @ruled_out.has(row)
 }
 
 spec fn Search.is_true(self, best: Candidate?) -> Bool {
