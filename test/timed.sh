@@ -38,3 +38,13 @@ expect_quick_report() {
   run_timed "$@"
   [ "$code" = 0 ] || { echo "$*: exit code $code: $(cat err)"; exit 1; }
 }
+
+# Within ten seconds, the program has to print its report or a warning. It's stopped at the warning.
+expect_no_silence() {
+  : > err
+  timeout 10 "$PROGRAM" "$@" > out 2> err &
+  until [ -s err ] || ! kill -0 $! 2> /dev/null; do sleep 0.1; done
+  kill $! 2> /dev/null || true
+  wait $! 2> /dev/null || true
+  grep -q '^Safe at\|may take very long' out err || { echo "$*: no report or warning: $(cat err)"; exit 1; }
+}
