@@ -13,6 +13,7 @@ import ./report
 import ./signal { Signal }
 import ./tradeoffs { Limit, best_tradeoffs, is_allowed, may_be_slow }
 import ./vector { dot_unit, is_unit }
+import ./warning { warn_if_slow }
 
 // Finds whole-number combinations of navigation signals that lengthen the wavelength or cancel
 // atmospheric delay. Each SIGNAL is MHZ:NOISE, with the noise in cycles (1575.42:0.01) or in
@@ -58,11 +59,9 @@ fn main() -> u8 {
     return 2
   }
 
-  if may_be_slow(signals.size, options.limit, options.cascade) {
-    io.print_error("carriers: this search may take very long; a lower --limit is much quicker")
-  }
-
-  output = analyse(carriers, start, options) else {
+  is_large = may_be_slow(signals.size, options.limit, options.cascade)
+  request = Request { options, carriers, start }
+  output = warn_if_slow(is_large, () => analyse(request)) else {
     io.print_error("carriers: --first: the set can only be completed with a larger --limit")
     return 2
   }
@@ -74,22 +73,27 @@ fn main() -> u8 {
   0
 }
 
-// `start` has the named members. Returns none if no set within the limit has them.
-fn analyse(carriers: Carriers, start: Draft, options: Options) -> Text? {
+// The options, and what was read from them. `start` has the named members.
+type Request { options: Options, carriers: Carriers, start: Draft }
   // The signals that are analysed are exactly those that were entered, in their order.
-  proved require carriers.signals.size == options.signals.size
-  proved require every i, signal in carriers.signals { signal.is_written_as(options.signals[i]) }
-  proved require start.columns.size == carriers.count() and start.members.size == options.first.size
-  proved require begins_with(start.members, options.first)
-  proved require every row in start.members { is_allowed(carriers, options.limit, row) }
+  claim @carriers.signals.size == @options.signals.size
+  claim every i, signal in @carriers.signals { signal.is_written_as(@options.signals[i]) }
+  claim @start.columns.size == @carriers.count() and @start.members.size == @options.first.size
+  claim begins_with(@start.members, @options.first)
+  claim every row in @start.members { is_allowed(@carriers, @options.limit, row) }
+
+// Returns none if no set within the limit has the named members.
+fn analyse(request: Request) -> Text? {
+  spec first = request.options.first
 
   // The set that's shown begins with the named combinations, and is shown in that order.
   claim before report.set_section(_, set, _, _, _, listing) {
-    begins_with(set.rows, options.first) and (options.first.is_empty() or listing == :as_fixed)
+    begins_with(set.rows, first) and (first.is_empty() or listing == :as_fixed)
   }
 
-  claim if options.first.is_empty() { result is not none }
+  claim if first.is_empty() { result is not none }
 
+  Request { options, carriers, start } = request
   tradeoffs = best_tradeoffs(carriers, options.limit)
   uncertainty = Uncertainty { range: options.range_error, first_delay: options.delay_error }
   (basis, order) = if options.cascade {
