@@ -1173,3 +1173,34 @@ test "an uncertainty that's too large for a float is told its bound" with scenar
     "{option} has to be a number, such as 0.5 or 1e-8, and at most 1e308 (see --help)",
   )
 }
+
+table Piece | text: Str {
+  nine      | "9"
+  zero      | "0"
+  one       | "1"
+  point     | "."
+  comma     | ","
+  minus     | "-"
+  percent   | "%"
+}
+
+type Pieces = List<Piece> where 1 <= it.size <= 6
+
+test "--success is refused just when its message is true, and reads what the report writes" (
+  pieces: Pieces,
+) with scenarios {
+  value = pieces.map(piece => piece.text).join("")
+  is_percentage = value.trim_suffix("%").to_float() is some(number) and 0.0 < number < 100.0
+  command = "1575.42:2mm 1227.60:2mm --cascade --success="
+  with_tool(() => {
+    result = run_command("{command}{value}")
+    if is_percentage {
+      last_line = result.stdout.lines().last() else panic("expected a report")
+      written = last_line.trim_prefix("Safe at ").cut(':').0
+      expect run_command("{command}{written}") == result
+    } else {
+      expect result.exit_code == 2 and result.stdout == ""
+      expect result.stderr.contains("--success has to be a number above 0 and below 100")
+    }
+  })
+}
