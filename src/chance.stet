@@ -42,10 +42,10 @@ pub Percent is Shown {
 }
 
 pub Percent is FromText {
-  misfit = "has to be above 0 and below 100"
+  misfit = "has to be a number above 0 and below 100"
 
   fn read(text: Str) -> Percent? {
-    number = try Unbounded.read(text)
+    number = try Unbounded.read(text.trim_suffix("%"))
     if number.compare(Unbounded.of_int(0)) <= 0 { return none }
     if number.compare(Unbounded.of_int(100)) >= 0 { return none }
     Percent { number }

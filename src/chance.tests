@@ -36,7 +36,7 @@ test "a chance that underflows isn't taken for enough" {
 }
 
 test "a percentage is above 0 and below 100" {
-  expect Percent.read(each("0", "-0", "-1", "100", "1e2", "100.1", "nan", "inf", "", "9%")) is none
-  expect ["99.90", "90", "9e1", "0.001", "1e-9999999999"].map(text => "{percent(text)}")
-    == ["99.9", "90", "90", "0.001", "1e-9999999999"]
+  expect Percent.read(each("0", "-0", "-1", "100", "1e2", "100.1", "nan", "inf", "", "9 %")) is none
+  expect ["99.90", "90%", "90", "9e1", "0.001", "1e-9999999999"].map(text => "{percent(text)}")
+    == ["99.9", "90", "90", "90", "0.001", "1e-9999999999"]
 }

@@ -42,7 +42,7 @@ Options is cli.Cli {
 }
 
 fn main() -> u8 {
-  options = cli.read<Options>("carriers") catch e { return cli.report(e) }
+  options = cli.read<Options>("carriers") catch e { return cli.report(reworded(e)) }
   var signals = List<Signal>()
   for text in options.signals {
     signal = Signal.parse(text) catch e {
@@ -71,6 +71,15 @@ fn main() -> u8 {
   }
 
   0
+}
+
+// The usual message only asks for a number, but one such as 1e999 gets it too.
+fn reworded(mistake: cli.Error) -> cli.Error {
+  if mistake.reason is not :bad_float { return mistake }
+  cli.invalid(
+    "carriers",
+    "{mistake.name} has to be a number, such as 0.5 or 1e-8, and at most 1e308",
+  )
 }
 
 // The options, and what was read from them. `start` has the named members.

@@ -10,9 +10,9 @@ pub data Signal { hertz: Positive, noise: Noise }
 
 pub table SignalError | message: Str {
   no_noise            | "expected MHZ:NOISE, such as 1575.42:0.01 or 1575.42:2mm"
-  bad_frequency       | "the frequency has to be in MHz, above 0 and below 9e12, with at most 6 decimals"
-  bad_cycles          | "the noise has to be in cycles, above 0 and below 9e9, with at most 9 decimals, or end in mm"
-  bad_length          | "noise in mm has to be above 0 and below 9e12, with at most 6 decimals"
+  bad_frequency       | "the frequency has to be a number of MHz, above 0 and below 9e12, with at most 6 decimals"
+  bad_cycles          | "the noise has to be a number of cycles, above 0 and below 9e9, with at most 9 decimals, or end in mm"
+  bad_length          | "noise in mm has to be a number above 0 and below 9e12, with at most 6 decimals"
 }
 
 // The text spells exactly this signal. `decimal.read` scales a number by a power of ten, and is
