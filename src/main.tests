@@ -1204,3 +1204,10 @@ test "--success is refused just when its message is true, and reads what the rep
     }
   })
 }
+
+const not_numbers =
+  "expected one whole number for each signal, with commas between them and no spaces or decimals"
+
+test "--first with spaces and no quotes isn't blamed on a signal" with scenarios {
+  expect_refusal("{gps} --cascade --first 1, -1, 0", "--first \"1,\": {not_numbers}")
+}
