@@ -1211,3 +1211,25 @@ const not_numbers =
 test "--first with spaces and no quotes isn't blamed on a signal" with scenarios {
   expect_refusal("{gps} --cascade --first 1, -1, 0", "--first \"1,\": {not_numbers}")
 }
+
+fn is_digits(text: Str) -> Bool {
+  not text.is_empty() and text.bytes.all(byte => byte.is_digit())
+}
+
+test "a value of --first that isn't numbers is reported ahead of a bad signal, and no other is" (
+  values: [Pieces; 2],
+  is_signal_first: Bool,
+) with scenarios {
+  texts = values[..].map(pieces => pieces.map(piece => piece.text).join(""))
+  wrong =
+    texts.first_where(text => not text.split(',').all(part => is_digits(part.trim_prefix("-"))))
+  (signals, named) = ("{gps} 1207.14", texts.map(text => "--first={text}").join(" "))
+  expect_refusal(
+    if is_signal_first { "{signals} --cascade {named}" } else { "{named} --cascade {signals}" },
+    if wrong is some(text) {
+      "--first \"{text}\": {not_numbers}"
+    } else {
+      "\"1207.14\": expected MHZ:NOISE, such as 1575.42:0.01 or 1575.42:2mm"
+    },
+  )
+}
