@@ -7,7 +7,7 @@ import ./combination { Carriers }
 import ./errors { steps }
 import ./figures { Metres, Uncertainty }
 import ./member { Pool }
-import ./named { begins_with, read_draft }
+import ./named { Refusal, begins_with, check_spelling, read_draft }
 import ./recommend { recommend }
 import ./report
 import ./signal { Signal }
@@ -43,6 +43,9 @@ Options is cli.Cli {
 
 fn main() -> u8 {
   options = cli.read<Options>("carriers") catch e { return cli.report(reworded(e)) }
+
+  // The shell splits `--first 1, -1, 0`, and the pieces then look like bad signals.
+  check_spelling(options.first) catch e { return refuse_first(e) }
   var signals = List<Signal>()
   for text in options.signals {
     signal = Signal.parse(text) catch e {
@@ -54,10 +57,7 @@ fn main() -> u8 {
   }
 
   carriers = Carriers(signals)
-  start = read_draft(options.first, carriers, options.limit) catch e {
-    io.print_error("carriers: --first \"{e.text}\": {e.mistake.message}")
-    return 2
-  }
+  start = read_draft(options.first, carriers, options.limit) catch e { return refuse_first(e) }
 
   is_large = may_be_slow(signals.size, options.limit, options.cascade)
   request = Request { options, carriers, start }
@@ -71,6 +71,11 @@ fn main() -> u8 {
   }
 
   0
+}
+
+fn refuse_first(refusal: Refusal) -> u8 {
+  io.print_error("carriers: --first \"{refusal.text}\": {refusal.mistake.message}")
+  2
 }
 
 // The usual message only asks for a number, but one such as 1e999 gets it too.

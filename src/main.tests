@@ -584,10 +584,7 @@ test "--first needs --cascade" with scenarios {
 
 test "a value of --first that isn't a whole number for each signal is named" with scenarios {
   value = each("1,-1", "1,-1.5,0")
-  expect_refusal(
-    "{gps} --cascade --first {value}",
-    "--first \"{value}\": expected one whole number for each signal, with commas between them",
-  )
+  expect_refusal("{gps} --cascade --first {value}", "--first \"{value}\": {not_numbers}")
 }
 
 test "a mistake in --first is reported before a long search is announced" with scenarios {

@@ -6,7 +6,7 @@ import ./tradeoffs { Limit, is_allowed, negative_is_allowed }
 import ./vector { dot_negated }
 
 pub table Mistake | message: Str {
-  malformed       | "expected one whole number for each signal, with commas between them"
+  malformed       | "expected one whole number for each signal, with commas between them and no spaces or decimals"
   too_many        | "a cascade has only one member for each signal"
   beyond_limit    | "a coefficient is larger than --limit allows"
   no_wavelength   | "the frequencies add up to zero, so it has no wavelength"
@@ -27,6 +27,24 @@ pub spec fn names(text: Str, row: [Int]) -> Bool {
 // The members begin with those that the texts name, in their order.
 pub spec fn begins_with(members: [List<Int>], texts: [Text]) -> Bool {
   texts.size <= members.size and every place, text in texts { names(text, members[place]) }
+}
+
+// The text is whole numbers, of any size, with commas between them.
+spec fn is_numbers(text: Str) -> Bool {
+  every part in text.split(',').list() { parsed_int(part) is not none }
+}
+
+// Refuses the mistakes that can be told without knowing the signals.
+pub fn check_spelling(texts: [Text]) {
+  claim succeeds == every text in texts { is_numbers(text) }
+
+  for text in texts {
+    for part in text.split(',').list() {
+      _ = part.parse_int() catch e {
+        if e is :malformed { fail Refusal { text, mistake: :malformed } }
+      }
+    }
+  }
 }
 
 // A draft whose members are the named combinations.
