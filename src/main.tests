@@ -1230,3 +1230,10 @@ test "a value of --first that isn't numbers is reported ahead of a bad signal, a
     },
   )
 }
+
+test "a coefficient with too many digits for an Int is beyond the limit" with scenarios {
+  expect_refusal(
+    "{gps} --cascade --first 99999999999999999999,1,0",
+    "--first \"99999999999999999999,1,0\": a coefficient is larger than --limit allows",
+  )
+}
