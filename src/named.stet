@@ -96,6 +96,13 @@ fn read_member(text: Str, carriers: Carriers, limit: Limit) -> List<Int> {
     if names(text, other) and is_allowed(carriers, limit, other) { succeeds and result == other }
   }
 
+  // Each refusal is true of the text, however many digits its numbers have.
+  spec typed = text.split(',').list()
+  claim (fails :malformed) == not (is_numbers(text) and typed.size == carriers.count())
+  claim (fails :beyond_limit)
+    == (not (fails :malformed)
+      and any part in typed { parsed_int(part) is some(number) and number.abs() > limit })
+
   parts = text.split(',').list()
   if parts.size != carriers.count() { fail Mistake.malformed }
   var row = List<Int>()
