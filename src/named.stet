@@ -39,12 +39,20 @@ pub fn check_spelling(texts: [Text]) {
   claim succeeds == every text in texts { is_numbers(text) }
 
   for text in texts {
-    for part in text.split(',').list() {
-      _ = part.parse_int() catch e {
-        if e is :malformed { fail Refusal { text, mistake: :malformed } }
-      }
+    if not is_well_spelt(text) { fail Refusal { text, mistake: :malformed } }
+  }
+}
+
+fn is_well_spelt(text: Str) -> Bool {
+  claim result == is_numbers(text)
+
+  for part in text.split(',').list() {
+    _ = part.parse_int() catch e {
+      if e is :malformed { return false }
     }
   }
+
+  true
 }
 
 // A draft whose members are the named combinations.
@@ -104,9 +112,9 @@ fn read_member(text: Str, carriers: Carriers, limit: Limit) -> List<Int> {
       and any part in typed { parsed_int(part) is some(number) and number.abs() > limit })
 
   parts = text.split(',').list()
-  if parts.size != carriers.count() { fail Mistake.malformed }
+  if parts.size != carriers.count() or not is_well_spelt(text) { fail Mistake.malformed }
   var row = List<Int>()
-  for part in parts { row.push(part.to_int() else fail Mistake.malformed) }
+  for part in parts { row.push(part.to_int() else fail Mistake.beyond_limit) }
   prove every other: List<Int> {
     if names(text, other) {
       other == row

@@ -23,7 +23,17 @@ test "a coefficient may reach the limit, but not pass it" {
   expect members(["0,24,-23"], 24) == [[0, 24, -23]]
   text = each("0,24,-23", "0,-24,23", "-9223372036854775808,0,0")
   expect members([text], 23) fails Refusal { mistake: :beyond_limit, .. }
-  expect members(["99999999999999999999,0,0"]) fails Refusal { .. }
+}
+
+test "a coefficient may have any number of digits" {
+  digits = "9".repeat(each(19, 20, 6000))
+  expect members(["0,{each("", "+", "-")}{digits},1"]) fails Refusal { mistake: :beyond_limit, .. }
+  expect members([each("{digits}x,0,0", "{digits},x,0", "{digits},0")]) fails Refusal {
+    mistake: :malformed,
+    ..,
+  }
+
+  expect members(["{"0".repeat(30)}1,0,0"]) == [[1, 0, 0]]
 }
 
 test "a combination needs a wavelength" {
