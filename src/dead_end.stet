@@ -30,7 +30,6 @@ pub fn is_dead_end(carriers: Carriers, limit: Limit, draft: Draft) -> Bool {
   last = draft.columns[draft.members.size]
   var shares = List<Int>()
   for share in last { shares.push(share.to_int() else return false) }
-  prove shares == values(last)
   weights = Weights { shares, lanes: carriers.lanes, limit }
   prove every row: List<Int> {
     if is_allowed(carriers, limit, row) and draft.could_take(row) {

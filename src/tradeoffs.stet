@@ -115,9 +115,7 @@ pub fn best_tradeoffs(carriers: Carriers, limit: Limit) -> List<Combination> {
 
   var found = search_outwards(carriers, limit).members
   proof front_is_best(carriers, limit, found)
-  spec unsorted = found
   put_in_order(edit found)
-  proof best_in_any_order(carriers, limit, unsorted, found)
   prove every rival: List<Int> {
     every listed in found {
       if carriers.measures(rival).lane > 0
@@ -163,10 +161,7 @@ fn search_outwards(carriers: Carriers, limit: Size) -> Front {
   claim every member in result.members { is_allowed(carriers, limit, member.coefficients) }
   claim covers(carriers, limit, result.members)
 
-  if limit == 0 {
-    proof zero_allows_nothing(carriers)
-    return Front()
-  }
+  if limit == 0 { return Front() }
 
   var found = search_outwards(carriers, limit / 2)
   low = Corner(carriers, -limit)

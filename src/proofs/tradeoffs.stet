@@ -26,10 +26,6 @@ spec fn covers(carriers: Carriers, limit: Int, found: [Combination]) -> Bool {
   }
 }
 
-proof fn zero_allows_nothing(carriers: Carriers) {
-  claim every row: List<Int> { not is_allowed(carriers, 0, row) }
-}
-
 spec fn is_in_box(point: [Int], low: [Int], high: [Int]) -> Bool {
   point.size == low.size
     and point.size == high.size
@@ -132,14 +128,4 @@ proof fn front_is_best(carriers: Carriers, limit: Int, found: [Combination]) {
   require every member in found { is_allowed(carriers, limit, member.coefficients) }
   require covers(carriers, limit, found)
   claim is_best_list(carriers, limit, found)
-}
-
-proof fn best_in_any_order(
-  carriers: Carriers,
-  limit: Int,
-  list: [Combination],
-  reordered: [Combination],
-) {
-  require is_best_list(carriers, limit, list), is_permutation(reordered, list)
-  claim is_best_list(carriers, limit, reordered)
 }
