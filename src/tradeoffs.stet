@@ -2,7 +2,7 @@
 //
 // The search splits the range of coefficients into ever smaller boxes. It skips a box if even the
 // best cost that the box could hold is beaten by a combination that has been found. So it's only
-// quick if good ones are found early, and it works outwards from small limits to make sure of that.
+// quick if good ones are found early, and it works outwards from zero to make sure of that.
 part proofs/tradeoffs
 
 import big { Integer }
@@ -153,29 +153,86 @@ fn is_listed_before(a: Combination, b: Combination) -> Bool {
   if noise_order != 0 { noise_order < 0 } else { a.coefficients > b.coefficients }
 }
 
-// The best within half the limit rule out nearly all the rest. Without them, the search could go
-// through a whole corner of the range that has nothing good, and keep much of it for a while.
-fn search_outwards(carriers: Carriers, limit: Size) -> Front {
-  decreases limit
+// Grows a box from zero to the limit, and searches each slab that's added. A combination is only
+// beaten by one with no more noise, so the quietest slab goes next. In any other order, the search
+// could go through a wide region that has nothing good, with nothing yet found to rule it out.
+fn search_outwards(carriers: Carriers, limit: Limit) -> Front {
   claim is_front(carriers, result.members)
   claim every member in result.members { is_allowed(carriers, limit, member.coefficients) }
-  claim covers(carriers, limit, result.members)
+  claim every other: List<Int> {
+    if is_allowed(carriers, limit, other) { accounts_for(carriers, result.members, other) }
+  }
 
-  if limit == 0 { return Front() }
+  var found = Front(), low = Corner(carriers, 0), high = Corner(carriers, 0)
+  loop {
+    decreases carriers.count() * limit - high.coefficients.sum()
+    invariant low.is_measured(carriers) and high.is_measured(carriers)
+    invariant every i, reach in high.coefficients {
+      0 <= reach <= limit and low.coefficients[i] == -reach
+    }
 
-  var found = search_outwards(carriers, limit / 2)
-  low = Corner(carriers, -limit)
-  high = Corner(carriers, limit)
-  proof no_variance_around_zero(carriers, low.coefficients, high.coefficients)
-  search(carriers, limit / 2, low, high, Integer.from_int(0), edit found)
-  found
+    invariant is_front(carriers, found.members)
+    invariant every member in found.members { is_allowed(carriers, limit, member.coefficients) }
+    invariant every other: List<Int> {
+      if is_in_box(other, low.coefficients, high.coefficients)
+          and carriers.measures(other).lane > 0 {
+        accounts_for(carriers, found.members, other)
+      }
+    }
+
+    side = quietest_side(carriers, high.coefficients, limit) else return found
+    near = high.coefficients[side] + 1
+    far = min(near + near / 4, limit)  // A thicker slab would mix quiet and noisy combinations.
+    variance = carriers.variances[side].mul_int(near * near)
+    (upper_low, lower_high) = (low.moved(carriers, side, near), high.moved(carriers, side, -near))
+    (wider_low, wider_high) = (low.moved(carriers, side, -far), high.moved(carriers, side, far))
+    proof no_variance_around_zero(carriers, low.coefficients, high.coefficients)
+    proof variance_of_half(
+      carriers, low.coefficients, high.coefficients, upper_low.coefficients,
+      wider_high.coefficients, side,
+    )
+    proof variance_of_half(
+      carriers, low.coefficients, high.coefficients, wider_low.coefficients,
+      lower_high.coefficients, side,
+    )
+
+    // The box and the two slabs make up the wider box.
+    prove every other: List<Int> {
+      is_in_box(other, wider_low.coefficients, wider_high.coefficients)
+        == (is_in_box(other, low.coefficients, high.coefficients)
+          or is_in_box(other, upper_low.coefficients, wider_high.coefficients)
+          or is_in_box(other, wider_low.coefficients, lower_high.coefficients))
+    }
+
+    search(carriers, upper_low, wider_high, variance, edit found)
+    search(carriers, wider_low, lower_high, variance, edit found)
+    (low, high) = (wider_low, wider_high)
+  }
 }
 
-// Updates `found` with the combinations in the box from `low` to `high`, apart from those within
-// the limit `done`, which it has had already. `variance` is the least that any in the box has.
+// The signal whose next coefficient beyond `reach` has the least noise. Returns none if all have
+// reached the limit.
+fn quietest_side(carriers: Carriers, reach: [Int], limit: Limit) -> Size? {
+  claim if result is some(side) { side < reach.size and reach[side] < limit }
+  claim if result is none {
+    every each in reach { each >= limit }
+  }
+
+  var quietest: (Size, Integer)? = none
+  for side, coefficient in reach {
+    if coefficient >= limit { continue }
+    variance = carriers.variances[side].mul_int((coefficient + 1) * (coefficient + 1))
+    if quietest is some((_, least)) and least.compare(variance) <= 0 { continue }
+    quietest = (side, variance)
+  }
+
+  (try quietest).0
+}
+
+// Updates `found` with the combinations in the box from `low` to `high`. `variance` is the least
+// that any of them has.
 fn search(
   carriers: Carriers,
-  done: Size,
   low: Corner,
   high: Corner,
   take variance: Integer,
@@ -184,7 +241,7 @@ fn search(
   proved require low.is_measured(carriers) and high.is_measured(carriers)
   proved require is_in_box(low.coefficients, low.coefficients, high.coefficients)
   proved require variance.value() == least_variance(carriers, low.coefficients, high.coefficients)
-  proved require is_front(carriers, found.members) and covers(carriers, done, found.members)
+  proved require is_front(carriers, found.members)
   decreases high.coefficients.sum() - low.coefficients.sum()
   claim is_front(carriers, found.members)
   claim every member in found.members {
@@ -214,9 +271,6 @@ fn search(
 
   // A negative frequency is the mirror image of a positive one, and zero has no wavelength.
   if high.lane <= 0 { return }
-  if low.coefficients.all(each => each >= -done) and high.coefficients.all(each => each <= done) {
-    return
-  }
 
   // Nothing in the box does better than this in any way. For a box of one, it's the true cost.
   best = Cost { lane: max(low.lane, 1), variance, delay: distance_from_zero(low.delay, high.delay) }
@@ -251,13 +305,13 @@ fn search(
 
   // The half that's nearer to zero goes first, since its low noise rules out the most.
   if middle >= 0 {
-    search(carriers, done, low, lower_high, best.variance, edit found)
+    search(carriers, low, lower_high, best.variance, edit found)
     rise = weight.mul_int(least_square(middle + 1, last) - before)
-    search(carriers, done, upper_low, high, best.variance.add(rise), edit found)
+    search(carriers, upper_low, high, best.variance.add(rise), edit found)
   } else {
-    search(carriers, done, upper_low, high, best.variance, edit found)
+    search(carriers, upper_low, high, best.variance, edit found)
     rise = weight.mul_int(least_square(first, middle) - before)
-    search(carriers, done, low, lower_high, best.variance.add(rise), edit found)
+    search(carriers, low, lower_high, best.variance.add(rise), edit found)
   }
 }
 

@@ -30,3 +30,7 @@ for _ in $(seq "$rounds"); do
   draw_signals 5 "$bands $glonass_l1 $glonass_l2" '1mm 2mm 0.01'
   expect_quick_in_turn 20 $signals
 done
+
+# Large coefficients of the quiet signals rule out the most here, so a limit of 16 is far slower.
+expect_quick_report 1800:20000 2000:140000 800:150000 1200:0.002 2800:14000 1400:0.005 2300:0.02 \
+  --limit 32

@@ -19,13 +19,6 @@ spec fn is_front(carriers: Carriers, found: [Combination]) -> Bool {
   }
 }
 
-// Nothing within the limit is missed.
-spec fn covers(carriers: Carriers, limit: Int, found: [Combination]) -> Bool {
-  every other: List<Int> {
-    if is_allowed(carriers, limit, other) { accounts_for(carriers, found, other) }
-  }
-}
-
 spec fn is_in_box(point: [Int], low: [Int], high: [Int]) -> Bool {
   point.size == low.size
     and point.size == high.size
@@ -126,6 +119,9 @@ proof fn scaled_down(a: Int, b: Int, small: Int, large: Int) {
 proof fn front_is_best(carriers: Carriers, limit: Int, found: [Combination]) {
   require is_front(carriers, found)
   require every member in found { is_allowed(carriers, limit, member.coefficients) }
-  require covers(carriers, limit, found)
+  require every other: List<Int> {
+    if is_allowed(carriers, limit, other) { accounts_for(carriers, found, other) }
+  }
+
   claim is_best_list(carriers, limit, found)
 }
