@@ -1,8 +1,7 @@
 # Notes
 
 ## Open questions about the spec
-1. Should `--first` accept a combination that's beyond the limit? The ticket doesn't say, and rule 5 forbids it. So `--first 0,24,-23` is refused at the default limit, and needs `--limit 24`.
-2. Should an order that can't become a set still get its chances? For two signals, `--first 1,-1 --first 1,1` (the wide lane, then the narrow lane) would leave half cycles. Rule 4 forbids recommending that, so it's refused.
+None.
 
 ## Rules that must always hold
 1. A combination that's called delay-free cancels the delay exactly, however small a leftover would be.
@@ -16,6 +15,8 @@
 9. At no step of a cascade, after the members that I named, would another combination have a smaller step error, and still allow a set that keeps rules 4 and 5.
 10. Any cascade that's printed begins with the combinations that I named, in my order.
 11. Naming the members that the command would have begun with anyway changes nothing in the report.
+12. With real signals, at the sizes that README.md calls quick, I never wait ten seconds without a report, a refusal or a warning, whatever the order of the signals and whichever members I name.
+13. A refusal's message says something that's really wrong with what I typed. It exits with 2, and prints no report.
 
 ## Other rules
 - A combination and its negative are the same one. The one with the positive frequency is shown, and it's that one's coefficients that settle a tie.
@@ -29,6 +30,8 @@
 - With `--cascade`, any combination within the limit may be a member. Equal step errors are settled by being listed, then by the least error alone, and then by the greater coefficient of N1, of N2, and so on.
 - If no set that keeps rules 4 and 5 begins with the named combinations, that's a command-line mistake. None of them is dropped, moved or divided down, and the limit isn't raised.
 - A coefficient in `--first` is digits with an optional sign, so `+1` is read, and `1.0` or a space is refused.
+- A value of `--first` with the wrong number of coefficients is reported after any bad signal, and ahead of a coefficient that's beyond the limit.
+- The report says nothing about comparing in cycles, or about `--cascade` finding a better set. README.md does.
 - A cascade takes the range and delay errors to be exactly the decimals that the set's heading shows. Those are the entered ones, up to 15 digits.
 - `--success` is read exactly, however many digits it has. A chance that's too close to it for floats to tell isn't called safe.
 - An error too large for a float, as with `--delay-error 1e308`, is printed as `inf`. Without `--cascade`, such errors count as equal.

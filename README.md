@@ -51,7 +51,7 @@ Build it with `stet release -o out/carriers`. Give each signal as `MHZ:NOISE`, w
 | `--range-error METRES` | 0.5 | How well the range is known. It only affects the set and the cascade |
 | `--delay-error METRES` | 0.1 | How well the first signal's delay is known. It only affects the set and the cascade |
 | `--cascade` | off | Picks a set whose counts are fixed one after another |
-| `--success PERCENT` | 99.9 | The chance that makes a count safe, above 0 and below 100. It needs `--cascade` |
+| `--success PERCENT` | 99.9 | The chance that makes a count safe, above 0 and below 100, as `99.9` or `99.9%`. It needs `--cascade` |
 | `--first K1,K2,...` | none | Begins the cascade with this combination. It may be given up to once for each signal, and needs `--cascade` |
 
 It exits with 2 for a mistake on the command line, and with 3 if it can't write its output.
@@ -68,7 +68,7 @@ For coefficients k, frequencies f and noise σ in cycles, with phases combined i
 
 One combination *beats* another if its wavelength is no shorter, its noise and the size of its delay in cycles are no larger, and it's better in at least one. So L1 - L2 isn't listed above: L2 - L5 beats it. Combinations whose frequencies add up to zero have no wavelength, and take no part.
 
-Without `--cascade`, the set is made of listed combinations, and its largest error is as small as they allow. It's shown in order of error. A count can only be rounded safely if its error is well under half a cycle, so C3 above needs a better delay figure first. If the listed combinations hold no set that converts back, original signals fill it up, marked `beaten, but completes the set`.
+Without `--cascade`, the set is made of listed combinations, and its largest error is as small as they allow. It's shown in order of error. A count can only be rounded safely if its error is well under half a cycle, so C3 above needs a better delay figure first. If the listed combinations hold no set that converts back, original signals fill it up, marked `beaten, but completes the set`. `--cascade` may use any combination within the limit, so it can find a set with far smaller errors.
 
 ## Planning a cascade
 Each count that's fixed sharpens the range and the delay for the next. With `--cascade`, the set is shown in the order of fixing, and the report for GPS at the default limit ends like this:
@@ -100,15 +100,18 @@ Each member that you don't name has the least step error of all the combinations
 The named combinations come first, in your order, even if they're beaten or another has a smaller step error. They get the same figures and notes as any member, and the rest are chosen as above. One with a negative frequency is shown as its negative, so `-1,1,0` becomes 1, -1, 0.
 
 The set still has to convert back and stay within the limit. So the command exits with 2, and prints no report, if:
-- A value isn't one whole number for each signal, or there are more values than signals.
-- A combination has a coefficient beyond the limit, has no wavelength, or is named twice.
+- A value isn't whole numbers with commas between them. That's reported ahead of any mistake in a signal, since the shell splits `--first 1, -1, 0` into what look like signals.
+- A value hasn't one number for each signal, or there are more values than signals.
+- A combination has a coefficient beyond the limit, of however many digits, or it has no wavelength, or is named twice.
 - No set that has the named combinations converts back to whole counts. That's so of `2,-2,0`, and of `1,-1,0` with `1,1,0`.
 - Only a combination beyond the limit could complete the set. A larger `--limit` mends that.
 
 ## Speed
-With real signals, three at a limit of 1,000, four at 100 or five at 20 take a few seconds at most. Five at 100 take a minute or two, and eight take over a minute at the default limit. The time climbs steeply with the limit and with each further signal, and is worse for frequencies that share no large factor. The command warns before a search that may be long.
+With real signals in any order, three at a limit of 1,000, four at 100 or five at 20 take a few seconds at most. Five at 100 take from half a minute to many minutes, and eight take minutes at the default limit. The time climbs steeply with the limit and with each further signal, and is worse for frequencies that share no large factor.
 
-A cascade takes longer, so it's warned of sooner. Three real signals at a limit of 100, four at 20 or five at 10 take two seconds at most, and six at 10 take about 15. Its time grows as the limit does for two signals, as its square for three, and so on. Absurd errors such as 1e308 m make it some 30 times slower. `--first` makes little difference, unless several named members have coefficients near the limit and lead the planner into dead ends. Then even five signals at 10 can take over five minutes, with no warning (see REVIEWS.md).
+A cascade takes longer. Three real signals at a limit of 100, four at 20 or five at 10 take two seconds at most, whichever members you name, and six at 10 take about ten. Its time grows as the limit does for two signals, as its square for three, and so on. The exception is a cascade with an absurd `--range-error` or `--delay-error`, with an exponent of 100 or more either way. At 1e308 m it can be 30 times slower, so five signals at 10 take about ten seconds.
+
+The command warns on standard error before a search that's large enough that it may be long, which for a cascade is sooner. Any other search gets the same warning if it's still going after five seconds, as those with absurd errors may be.
 
 ## What's proved
 For any signals and any limit, with exact arithmetic. A combination here is one that has a wavelength.
@@ -116,6 +119,7 @@ For any signals and any limit, with exact arithmetic. A combination here is one 
 **The input**
 - Each frequency and noise level is read exactly as it was typed, or refused. A well-formed signal whose numbers can be held exactly is read.
 - Those are the signals that are analysed, and noise in millimetres is converted to cycles without rounding.
+- A named combination is read as malformed just when it isn't one whole number for each signal, and otherwise as beyond the limit just when a coefficient is, however many digits it has. Which mistake is reported first, and in what words, is only tested.
 
 **The tradeoffs**
 - No listed combination is beaten by another within the limit, whether noise and delay are compared in cycles or in metres.
@@ -156,9 +160,10 @@ Indexes and sums in fixed-width integers are checked as the program runs, where 
 - The printed report. A test draws up to four signals, with real and extreme frequencies and noise in both units, runs the command and reads its output back. It compares every row, figure, note and formula, their order and the choice of set with a separate model, which tries every combination in exact fractions (src/model.tests, src/printed.tests). The drawn limits go up to 24 for two signals, 5 for three and 2 for four.
 - That no combination is listed twice, by the same test.
 - The printed cascade, in the same way, with errors from 0 to a million metres. Its model takes step errors from determinants and chances from Simpson's rule (src/cascade_model.tests). That covers the order of the members, every figure, the `safe` notes and the last line. It's run with named members too, with those that have to be refused, and with those that would have been chosen anyway.
-- Reading `--success`, and chances that come very close to it or to 100%, by examples.
+- Reading `--success`, by examples and drawn values. Chances that come very close to it or to 100%, by examples.
 - The column titles and layout, the options and their defaults, the messages and the exit codes, by examples.
 - That large searches finish in practice, by test/run.sh.
+- That the quick sizes take under ten seconds, with drawn signals in several orders (test/orders.sh) and drawn members (test/named.sh), and that slower runs warn in time (test/silence.sh). Set `SEED` or `ROUNDS` to draw other cases, or more.
 
 Without `--cascade`, the set is only compared with sets of listed combinations and original signals. One that used other beaten combinations could have smaller errors.
 

@@ -55,8 +55,8 @@ for _ in $(seq $((rounds * 6))); do
   draw_until '^Safe at' 10 '1 1 1 1 1' '1 -1 1 1 -1' '1 1 -1 1 -1'
 done
 
-# The most dead ends come from members that four signals can't complete, when a fifth is added that's
-# far from those.
+# The most dead ends come from members that four signals can't complete, when a fifth is added
+# that's far from those.
 for _ in $(seq $((rounds * 24))); do
   draw_errors
   draw_signals 4 "1176.45 1191.795 1207.14 1227.60 1268.52 $glonass_l2" "$noises"

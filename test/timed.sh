@@ -46,5 +46,6 @@ expect_no_silence() {
   until [ -s err ] || ! kill -0 $! 2> /dev/null; do sleep 0.1; done
   kill $! 2> /dev/null || true
   wait $! 2> /dev/null || true
-  grep -q '^Safe at\|may take very long' out err || { echo "$*: no report or warning: $(cat err)"; exit 1; }
+  grep -q '^Safe at\|may take very long' out err \
+    || { echo "$*: no report or warning: $(cat err)"; exit 1; }
 }
