@@ -102,14 +102,14 @@ The named combinations come first, in your order, even if they're beaten or anot
 The set still has to convert back and stay within the limit. So the command exits with 2, and prints no report, if:
 - A value isn't whole numbers with commas between them. That's reported ahead of any mistake in a signal, since the shell splits `--first 1, -1, 0` into what look like signals.
 - A value hasn't one number for each signal, or there are more values than signals.
-- A combination has a coefficient beyond the limit, of however many digits, or it has no wavelength, or is named twice.
+- A combination has a coefficient beyond the limit (however many digits it has), has no wavelength, or is named twice.
 - No set that has the named combinations converts back to whole counts. That's so of `2,-2,0`, and of `1,-1,0` with `1,1,0`.
 - Only a combination beyond the limit could complete the set. A larger `--limit` mends that.
 
 ## Speed
 With real signals in any order, three at a limit of 1,000, four at 100 or five at 20 take a few seconds at most. Five at 100 take from half a minute to many minutes, and eight take minutes at the default limit. The time climbs steeply with the limit and with each further signal, and is worse for frequencies that share no large factor.
 
-A cascade takes longer. Three real signals at a limit of 100, four at 20 or five at 10 take two seconds at most, whichever members you name, and six at 10 take about ten. Its time grows as the limit does for two signals, as its square for three, and so on. The exception is a cascade with an absurd `--range-error` or `--delay-error`, with an exponent of 100 or more either way. At 1e308 m it can be 30 times slower, so five signals at 10 take about ten seconds.
+A cascade takes longer. Three real signals at a limit of 100, four at 20 or five at 10 take two seconds at most, whichever members you name, and six at 10 take about ten. Its time grows as the limit does for two signals, as its square for three, and so on. The exception is a cascade with an absurd `--range-error` or `--delay-error`, above 1e50 or below 1e-50 but not 0. At 1e308 m it can be 30 times slower, so five signals at 10 take about ten seconds.
 
 The command warns on standard error before a search that's large enough that it may be long, which for a cascade is sooner. Any other search gets the same warning if it's still going after five seconds, as those with absurd errors may be.
 
