@@ -328,9 +328,10 @@ test "a value of --first that isn't a whole number for each signal is named" wit
   expect_refusal("{gps} --cascade --first {value}", "--first \"{value}\": {not_numbers}")
 }
 
-test "a mistake in --first is reported before a long search is announced" with scenarios {
+test "members that can't convert back are refused, with no warning of a long search"
+    with scenarios {
   expect_refusal(
-    "{gps} -l 1000000000 --cascade --first 1,-1,0 --first 1,1,0",
+    "{gps} {each("", "-l 1000000000")} --cascade --first 1,-1,0 --first 1,1,0",
     "--first \"1,1,0\": no set with the combinations named so far converts back to whole cycle counts",
   )
 }
@@ -498,3 +499,34 @@ test "a coefficient with too many digits for an Int is beyond the limit" with sc
     "--first \"99999999999999999999,1,0\": a coefficient is larger than --limit allows",
   )
 }
+
+test "without --cascade, the set keeps to the tradeoffs, though beaten ones have smaller errors"
+    with scenarios {
+  expect_report("1575.42:2mm 1227.60:2mm 1207.14:2mm --delay-error 0.01", saved("listed_only"))
+}
+
+test "L1 and L2 have a delay-free combination at limit 77" with scenarios {
+  expect_report("1575.42:2mm 1227.60:2mm --limit 77", saved("delay_free"))
+}
+
+test "one hertz away from L1 and L2, nothing is delay-free" with scenarios {
+  expect_report("1575.420001:2mm 1227.60:2mm --limit 77", saved("nearly_delay_free"))
+}
+
+test "two signals may have the same frequency" with scenarios {
+  expect_report("1200:0.01 1200:0.02", saved("same_frequency"))
+}
+
+test "cascade: one signal is enough" with scenarios {
+  expect_report(
+    "1176.45:1.5mm --cascade --range-error 0.02 --delay-error 0.005",
+    saved("one_signal_cascade"),
+  )
+}
+
+test "a frequency with too many decimals is refused, and not rounded" with scenarios {
+  expect_refusal("1575.4200001:2mm 1227.60:2mm", "\"1575.4200001:2mm\": {bad_frequency}")
+}
+
+const bad_frequency =
+  "the frequency has to be a number of MHz, above 0 and below 9e12, with at most 6 decimals"
