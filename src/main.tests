@@ -164,27 +164,28 @@ test "the printed formulas undo the printed set" (
   })
 }
 
-test "an uncertainty that's negative or not a number is refused" with scenarios {
-  with_tool(() => {
-    result = run_command("1:1 {each("--range-error", "--delay-error")} {each("-1", "nan", "inf")}")
-    expect result.exit_code == 2 and result.stdout == "" and result.stderr != ""
-  })
+test "a negative uncertainty is refused" with scenarios {
+  option = each("--range-error", "--delay-error")
+  expect_refusal("1:1 {option} -1", "{option}: has to be 0 or more (see --help)")
 }
 
-test "a command line with no signals or a bad limit is refused" with scenarios {
-  with_tool(() => {
-    result = run_command(each("", "1:1 -l 0", "1:1 -l -1", "1:1 -l 1.5", "1:1 -l 1000000001"))
-    expect result.exit_code == 2 and result.stdout == "" and result.stderr != ""
-  })
+test "a command line with no signals is refused" with scenarios {
+  expect_refusal("", "too few arguments for SIGNAL...: expected at least 1 (see --help)")
 }
 
-test "a bad signal is named, and nothing else is printed" with scenarios {
-  with_tool(() => {
-    expect run_command("1575.42:0.01 1227.6") == CommandResult {
-      exit_code: 2,
-      stderr: "carriers: \"1227.6\": expected MHZ:NOISE, such as 1575.42:0.01 or 1575.42:2mm\n",
-    }
-  })
+test "a limit that's out of range is refused" with scenarios {
+  limit = each("0", "-1", "1000000001")
+  expect_refusal("1:1 -l {limit}", "--limit must be 1 to 1000000000 (see --help)")
+}
+
+test "a limit that isn't whole is refused" with scenarios {
+  expect_refusal("1:1 -l 1.5", "--limit has to be an integer (see --help)")
+}
+
+const no_noise = "expected MHZ:NOISE, such as 1575.42:0.01 or 1575.42:2mm"
+
+test "a signal with no noise level is refused by name" with scenarios {
+  expect_refusal("1575.42:0.01 1227.6", "\"1227.6\": {no_noise}")
 }
 
 test "a large search is announced, and still done" with scenarios {
@@ -250,26 +251,25 @@ test "named members are refused just when the model can't complete them, and els
         output = report_for(entries, limit, unknowns, " --cascade{naming(typed)}")
         _ = check_cascade(output, entries, limit, unknowns, 99.9, first)
       } else {
-        result = run_command("{signals} --limit {limit} --cascade{naming(typed + [row])}")
-        expect result.exit_code == 2 and result.stdout == "" and result.stderr.contains("--first")
+        message = run_refused("{signals} --limit {limit} --cascade{naming(typed + [row])}")
+        expect message.starts_with("carriers: --first")
       }
     }
   })
 }
 
-test "a percentage that's out of range is refused" with scenarios {
-  with_tool(() => {
-    percent = each("100", "0", "-1", "100.5", "nan", "most")
-    result = run_command("1575.42:2mm 1227.60:2mm --cascade --success {percent}")
-    expect result.exit_code == 2 and result.stdout == "" and result.stderr.contains("success")
-  })
+const not_a_percentage = "--success has to be a number above 0 and below 100 (see --help)"
+
+test "a value of --success that's out of range is refused" with scenarios {
+  value = each("100", "0", "-1", "100.5", "100%", "0%")
+  expect_refusal("1575.42:2mm 1227.60:2mm --cascade --success {value}", not_a_percentage)
 }
 
-test "so is a percentage without a cascade, even the usual one" with scenarios {
-  with_tool(() => {
-    result = run_command("1575.42:2mm 1227.60:2mm --success {each("95", "99.9")}")
-    expect result.exit_code == 2 and result.stdout == "" and result.stderr.contains("cascade")
-  })
+test "--success needs --cascade, even with the usual percentage" with scenarios {
+  expect_refusal(
+    "1575.42:2mm 1227.60:2mm --success {each("95", "99.9")}",
+    "--success needs --cascade (see --help)",
+  )
 }
 
 test "cascade: GPS has two safe counts" with scenarios {
@@ -309,18 +309,19 @@ test "cascade: a range and a delay that are known exactly stay so" with scenario
   )
 }
 
+// A refusal exits with 2 and prints no report. Returns its message.
+fn run_refused(arguments: Str) -> Text {
+  result = run_command(arguments)
+  expect result == CommandResult { exit_code: 2, stderr: result.stderr }
+  result.stderr
+}
+
 fn expect_refusal(arguments: Str, message: Str) {
-  with_tool(() => {
-    expect run_command(arguments) == CommandResult { exit_code: 2, stderr: "carriers: {message}\n" }
-  })
+  with_tool(() => { expect run_refused(arguments) == "carriers: {message}\n" })
 }
 
 test "--first needs --cascade" with scenarios {
-  with_tool(() => {
-    result = run_command("{gps} --first 1,-1,0")
-    expect result.exit_code == 2 and result.stdout == ""
-    expect result.stderr.contains("--first needs --cascade")
-  })
+  expect_refusal("{gps} --first 1,-1,0", "--first needs --cascade (see --help)")
 }
 
 test "a value of --first that isn't a whole number for each signal is named" with scenarios {
@@ -409,26 +410,24 @@ test "cascade: --success may end in a percent sign" with scenarios {
   )
 }
 
-test "a value of --success that isn't a number is told so" with scenarios {
-  value = each("99,9", "99.9%%", "%99.9", "%", "100%", "0%")
-  expect_refusal(
-    "{gps} --cascade --success {value}",
-    "--success has to be a number above 0 and below 100 (see --help)",
+test "a value of --success that isn't a number is refused" with scenarios {
+  value = each("nan", "most", "99,9", "99.9%%", "%99.9", "%")
+  expect_refusal("{gps} --cascade --success {value}", not_a_percentage)
+}
+
+test "a decimal comma in a frequency or a noise level is refused as not a number" with scenarios {
+  (signal, message) = each(
+    ("1575,42:0.01", bad_frequency),
+    ("1575.42:0,01", bad_cycles),
+    ("1575.42:2,5mm", bad_length),
   )
+  expect_refusal(signal, "\"{signal}\": {message}")
 }
 
-test "so is a frequency or a noise level" with scenarios {
-  signal = each("1575,42:0.01", "1575.42:0,01", "1575.42:2,5mm")
-  with_tool(() => {
-    result = run_command(signal)
-    expect result.exit_code == 2 and result.stdout == "" and result.stderr.contains("be a number")
-  })
-}
-
-test "an uncertainty that's too large for a float is told its bound" with scenarios {
+test "an uncertainty that isn't a number, or is too large for a float, is refused" with scenarios {
   option = each("--range-error", "--delay-error")
   expect_refusal(
-    "{gps} {option} 1e999",
+    "{gps} {option} {each("nan", "inf", "1e999")}",
     "{option} has to be a number, such as 0.5 or 1e-8, and at most 1e308 (see --help)",
   )
 }
@@ -451,17 +450,16 @@ test "--success is refused just when its message is true, and reads what the rep
   value = pieces.map(piece => piece.text).join("")
   is_percentage = value.trim_suffix("%").to_float() is some(number) and 0.0 < number < 100.0
   command = "1575.42:2mm 1227.60:2mm --cascade --success="
-  with_tool(() => {
-    result = run_command("{command}{value}")
-    if is_percentage {
+  if is_percentage {
+    with_tool(() => {
+      result = run_command("{command}{value}")
       last_line = result.stdout.lines().last() else panic("expected a report")
       written = last_line.trim_prefix("Safe at ").cut(':').0
       expect run_command("{command}{written}") == result
-    } else {
-      expect result.exit_code == 2 and result.stdout == ""
-      expect result.stderr.contains("--success has to be a number above 0 and below 100")
-    }
-  })
+    })
+  } else {
+    expect_refusal("{command}{value}", not_a_percentage)
+  }
 }
 
 const not_numbers =
@@ -488,7 +486,7 @@ test "a value of --first that isn't numbers is reported ahead of a bad signal, a
     if wrong is some(text) {
       "--first \"{text}\": {not_numbers}"
     } else {
-      "\"1207.14\": expected MHZ:NOISE, such as 1575.42:0.01 or 1575.42:2mm"
+      "\"1207.14\": {no_noise}"
     },
   )
 }
@@ -530,3 +528,6 @@ test "a frequency with too many decimals is refused, and not rounded" with scena
 
 const bad_frequency =
   "the frequency has to be a number of MHz, above 0 and below 9e12, with at most 6 decimals"
+
+const bad_cycles = "the noise has to be a number of cycles, above 0 and below 9e9, with at most 9 decimals, or end in mm"
+const bad_length = "noise in mm has to be a number above 0 and below 9e12, with at most 6 decimals"
