@@ -1,48 +1,43 @@
 import ./cascade_model { Errors, can_complete, errors_of, expected_cascade }
 import ./figures { Uncertainty }
-import ./model { Band, Entries, Entry, Few, Unknowns, affordable_limit, candidates }
-import ./samples { carriers_of }
-import ./tradeoffs { Limit, best_tradeoffs }
-
-fn draft_of(count: Size, members: [List<Int>]) -> Draft {
-  var draft = Draft(Basis(count))
-  for row in members {
-    draft = draft.with_member(row) else panic("the test's members fit")
-  }
-
-  draft
+import ./model {
+  Band, Entries, Entry, Few, Unknowns, affordable_limit, candidates, drawn_unknowns, typed_signals,
+  usual,
 }
+import ./samples { carriers_of, draft_of }
+import ./tradeoffs { Limit, best_tradeoffs }
 
 fn planned(
   signals: Str,
   limit: Limit,
-  range: F64,
-  delay: F64,
+  unknowns: Unknowns,
   first: [List<Int>] = [],
 ) -> List<List<Int>>? {
   carriers = carriers_of(signals)
-  uncertainty = Uncertainty { range, first_delay: delay }
+  uncertainty = Uncertainty { range: unknowns.range, first_delay: unknowns.delay }
   pool = Pool(carriers, limit, best_tradeoffs(carriers, limit), uncertainty)
   plan_cascade(pool, draft_of(carriers.count(), first))?.rows
 }
 
-fn check(entries: [Entry], limit: Limit, range: F64, delay: F64) {
-  expect planned(entries.map(entry => entry.typed()).join(" "), limit, range, delay)
-    == expected_cascade(errors_of(entries, Unknowns { range, delay }), candidates(entries, limit))
+fn check(entries: [Entry], limit: Limit, unknowns: Unknowns) {
+  expect planned(typed_signals(entries), limit, unknowns)
+    == expected_cascade(errors_of(entries, unknowns), candidates(entries, limit))
 }
-
-const metres = [0.0, 0.01, 0.5, 1e6]
 
 test "the cascade is the model's" (entries: Entries, reach: Few, range: Few, delay: Few) {
-  check(entries, affordable_limit(entries, reach), metres[range - 1], metres[delay - 1])
+  check(entries, affordable_limit(entries, reach), drawn_unknowns(range, delay))
 }
 
-test "so it is for any four real signals" (bands: [Band; 4], range: Few, delay: Few) {
+test "the cascade is the model's for any four real signals" (
+  bands: [Band; 4],
+  range: Few,
+  delay: Few,
+) {
   entries = bands.map(band => Entry { frequency: :real(band), level: :nanometres(2_000_000) })
-  check(entries, 2, metres[range - 1], metres[delay - 1])
+  check(entries, 2, drawn_unknowns(range, delay))
 }
 
-test "and from any first members" (
+test "the cascade is the model's from any first members" (
   entries: Entries,
   reach: Few,
   range: Few,
@@ -59,14 +54,13 @@ test "and from any first members" (
     first.push((next else panic("the last member allowed a set")).coefficients)
   }
 
-  unknowns = Unknowns { range: metres[range - 1], delay: metres[delay - 1] }
-  signals = entries.map(entry => entry.typed()).join(" ")
-  expect planned(signals, limit, unknowns.range, unknowns.delay, first)
+  unknowns = drawn_unknowns(range, delay)
+  expect planned(typed_signals(entries), limit, unknowns, first)
     == expected_cascade(errors_of(entries, unknowns), all, first)
 }
 
 test "one signal is its own cascade, at any limit" {
-  expect planned("1575.42:2mm", 1_000_000_000, 0.5, 0.1) == [[1]]
+  expect planned("1575.42:2mm", 1_000_000_000, usual) == [[1]]
 }
 
 // Only a coefficient of 4 or more could complete these.
@@ -79,8 +73,8 @@ const tempting: List<List<Int>> = [
 
 test "there's no cascade from members that can't be completed within the limit" {
   signals = "1575.42:0.01 ".repeat(5)
-  expect planned(signals, 3, 0.5, 0.1, tempting) is none
-  expect planned(signals, 4, 0.5, 0.1, tempting) is some(rows) and rows[..4] == tempting
+  expect planned(signals, 3, usual, tempting) is none
+  expect planned(signals, 4, usual, tempting) is some(rows) and rows[..4] == tempting
 }
 
 // No real signals are known to lead here, so the errors are made up to favour those four.
@@ -92,7 +86,7 @@ test "a member is passed over if the set couldn't then be completed within the l
   errors = Covariance(5, sources)
 
   entries = List.filled(5, Entry { frequency: :real(:l1), level: :centicycles(1) })
-  carriers = carriers_of(entries.map(entry => entry.typed()).join(" "))
+  carriers = carriers_of(typed_signals(entries))
   listed = best_tradeoffs(carriers, 3).map(tradeoff => copy tradeoff.coefficients)
   pool = Pool { carriers, limit: 3, listed, errors }
   set = plan_cascade(pool, draft_of(5, [])) else panic("there's always a set")

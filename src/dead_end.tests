@@ -1,11 +1,5 @@
 import ./model { all_coefficients, determinant }
-import ./samples { SmallSignal, carriers_of, small_carriers }
-
-fn draft_of(members: [List<Int>]) -> Draft? {
-  var draft = Draft(Basis(members.size + 1))
-  for row in members { draft = try draft.with_member(row) }
-  draft
-}
+import ./samples { SmallSignal, carriers_of, draft_if_any, draft_of, small_carriers }
 
 type Count = Int where 1 <= it <= 4
 type Reach = Int where 1 <= it <= 2
@@ -19,7 +13,7 @@ test "a dead end is found just when no row gives a determinant of 1" (
   offers: [[Coefficient; 4]; 3],
 ) {
   members = offers[..count - 1].map(offer => offer[..count].map(coefficient => Int(coefficient)))
-  draft = draft_of(members) else return
+  draft = draft_if_any(count, members) else return
   carriers = small_carriers(copy signals[..count])
   expect is_dead_end(carriers, limit, draft) == not all_coefficients(count, limit)
     .any(row => carriers.lane(row) > 0 and determinant(members + [row]).abs() == 1)
@@ -27,7 +21,7 @@ test "a dead end is found just when no row gives a determinant of 1" (
 
 test "a row with no wavelength doesn't fill the place" {
   // Within the limit, only 1, -1 and its negative go with this member.
-  draft = draft_of([[3, -2]]) else panic("this fits")
+  draft = draft_of(2, [[3, -2]])
   expect is_dead_end(carriers_of("1200:0.01 1200:0.01"), 1, draft)
   expect not is_dead_end(carriers_of("1200:0.01 1300:0.01"), 1, draft)
 }

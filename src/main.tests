@@ -1,12 +1,12 @@
 // Runs the real main on a simulated machine. The tests that do so are in command/, by subject.
 import server/scenarios { CommandResult, run_command }
-import ./model { Entry, Unknowns }
+import ./model { Entry, Unknowns, typed_signals }
 
 pub fn with_tool(scene: fn()) { scenarios.run(main, autostart: false, scene) }
 
 pub fn report_for(entries: [Entry], limit: Int, unknowns: Unknowns, more: Str = "") -> Text {
   options = "--limit {limit} --range-error {unknowns.range} --delay-error {unknowns.delay}"
-  result = run_command("{entries.map(entry => entry.typed()).join(" ")} {options}{more}")
+  result = run_command("{typed_signals(entries)} {options}{more}")
   expect result.exit_code == 0 and result.stderr == ""
   result.stdout
 }

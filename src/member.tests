@@ -1,4 +1,4 @@
-import ./samples { carriers_of, gps }
+import ./samples { carriers_of, draft_of, gps }
 
 fn pool_of(carriers: Carriers, limit: Limit, listed: [List<Int>] = []) -> Pool {
   errors = count_errors(carriers, Uncertainty { range: 0.5, first_delay: 0.1 })
@@ -6,13 +6,9 @@ fn pool_of(carriers: Carriers, limit: Limit, listed: [List<Int>] = []) -> Pool {
 }
 
 fn best_after(pool: Pool, members: [List<Int>], ruled_out: [List<Int>] = []) -> List<Int>? {
-  var draft = Draft(Basis(pool.carriers.count())), errors = copy pool.errors
-  for member in members {
-    draft = draft.with_member(member) else panic("the test's members fit")
-    errors = errors.given(member).0
-  }
-
-  best_member(pool, draft, errors, ruled_out)
+  var errors = copy pool.errors
+  for member in members { errors = errors.given(member).0 }
+  best_member(pool, draft_of(pool.carriers.count(), members), errors, ruled_out)
 }
 
 test "GPS starts with the extra-wide lane, which can't be taken again" {
@@ -39,8 +35,8 @@ test "what's still tied goes by the coefficients, until all are ruled out" {
 
 test "the last step has a ceiling" {
   pool = pool_of(gps(), 10)
-  first = Draft(Basis(3)).with_member([0, 1, -1]) else panic("this fits")
-  second = first.with_member([1, -7, 6]) else panic("so does this")
+  first = draft_of(3, [[0, 1, -1]])
+  second = draft_of(3, [[0, 1, -1], [1, -7, 6]])
   errors = pool.errors.given([0, 1, -1]).0
   expect not is_last_step(first, errors) and is_last_step(second, errors.given([1, -7, 6]).0)
 }

@@ -85,6 +85,8 @@ pub fn Entry.typed(self) -> Text {
   "{millionths(@hertz())}:{noise}"
 }
 
+pub fn typed_signals(entries: [Entry]) -> Text { entries.map(entry => entry.typed()).join(" ") }
+
 pub type Entries = List<Entry> where 1 <= it.size <= 4
 
 // The fewer the signals, the larger the limit that the model can afford.
@@ -167,6 +169,14 @@ pub fn Exact.delay_cycles(self, first: Entry) -> F64 {
 
 // What's unknown, in metres.
 pub data Unknowns { range: F64, delay: F64 }
+
+pub const usual = Unknowns { range: 0.5, delay: 0.1 }
+
+// Turns two drawn numbers into errors from 0 to `largest`.
+pub fn drawn_unknowns(range: Few, delay: Few, largest: F64 = 1e6) -> Unknowns {
+  metres = [0.0, 0.01, 0.5, largest]
+  Unknowns { range: metres[range - 1], delay: metres[delay - 1] }
+}
 
 pub fn Exact.error(self, first: Entry, unknowns: Unknowns) -> F64 {
   parts = [@noise_cycles(), unknowns.range / @wavelength(), unknowns.delay * @delay_cycles(first)]

@@ -1,4 +1,5 @@
-// Signals that several modules' tests use.
+// Signals and drafts that several modules' tests use.
+import ./basis { Basis, Draft }
 import ./combination { Carriers }
 import ./signal { Signal }
 
@@ -18,4 +19,15 @@ pub fn small_carriers(signals: SmallSignals) -> Carriers {
     hertz: small.hertz,
     noise: :nanocycles(small.nanocycles),
   }))
+}
+
+// A draft for `count` signals. Returns none if no set that converts back has these members.
+pub fn draft_if_any(count: Size, members: [List<Int>]) -> Draft? {
+  var draft = Draft(Basis(count))
+  for row in members { draft = try draft.with_member(row) }
+  draft
+}
+
+pub fn draft_of(count: Size, members: [List<Int>]) -> Draft {
+  draft_if_any(count, members) else panic("the test's members fit")
 }

@@ -1,4 +1,6 @@
-import ./model { Entries, Few, affordable_limit, all_coefficients, candidates, unbeaten }
+import ./model {
+  Entries, Few, affordable_limit, all_coefficients, candidates, typed_signals, unbeaten,
+}
 import ./samples { SmallLimit, SmallSignal, SmallSignals, carriers_of, gps, small_carriers }
 
 // The model tries every combination against every other, with arithmetic of its own.
@@ -42,7 +44,7 @@ test "the search agrees with the model on real frequencies and mixed units" (
   reach: Few,
 ) {
   limit = affordable_limit(entries, reach)
-  found = best_tradeoffs(carriers_of(entries.map(entry => entry.typed()).join(" ")), limit)
+  found = best_tradeoffs(carriers_of(typed_signals(entries)), limit)
   expected = unbeaten(candidates(entries, limit))
   expect found.map(each => (copy each.coefficients, each.is_delay_free()))
     == expected.map(each => (copy each.coefficients, each.is_delay_free()))

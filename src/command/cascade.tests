@@ -1,7 +1,7 @@
 // The report with --cascade.
 import server/scenarios
 import ../main { expect_report, report_for, with_tool }
-import ../model { Entries, Few, Unknowns, affordable_limit }
+import ../model { Entries, Few, affordable_limit, drawn_unknowns }
 import ../printed { check_cascade }
 import ./cases { after_gps_tables, gps, naming, saved }
 
@@ -49,8 +49,7 @@ test "the printed cascade agrees with the model" (
   delay: Few,
   success: Few,
 ) with scenarios {
-  metres = [0.0, 0.01, 0.5, 1e6]
-  unknowns = Unknowns { range: metres[range - 1], delay: metres[delay - 1] }
+  unknowns = drawn_unknowns(range, delay)
   limit = affordable_limit(entries, reach)
   percent = [0.5, 30.0, 90.0, 99.9999][success - 1]
   with_tool(() => {

@@ -1,8 +1,6 @@
 // Arguments and answers that several of the command's tests use.
-import ../model { Unknowns }
 
 pub const gps = "1575.42:0.01 1227.60:0.01 1176.45:0.01"
-pub const usual = Unknowns { range: 0.5, delay: 0.1 }
 
 pub const no_noise = "expected MHZ:NOISE, such as 1575.42:0.01 or 1575.42:2mm"
 

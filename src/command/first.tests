@@ -2,7 +2,7 @@
 import server/scenarios { run_command }
 import ../cascade_model { can_complete }
 import ../main { expect_refusal, expect_report, report_for, run_refused, with_tool }
-import ../model { Entries, Few, Unknowns, affordable_limit, candidates }
+import ../model { Entries, Few, affordable_limit, candidates, drawn_unknowns, typed_signals }
 import ../printed { check_cascade }
 import ./cases { Pieces, after_gps_tables, gps, naming, no_noise, saved, text_of }
 
@@ -131,11 +131,10 @@ test "named members are refused just when the model can't complete them, and els
   delay: Few,
   offers: [[Slight; 4]; 5],
 ) with scenarios {
-  metres = [0.0, 0.01, 0.5, 1e6]
-  unknowns = Unknowns { range: metres[range - 1], delay: metres[delay - 1] }
+  unknowns = drawn_unknowns(range, delay)
   limit = affordable_limit(entries, reach)
   all = candidates(entries, limit)
-  signals = entries.map(entry => entry.typed()).join(" ")
+  signals = typed_signals(entries)
   with_tool(() => {
     var typed = List<List<Int>>(), first = List<List<Int>>()
     for offer in offers {

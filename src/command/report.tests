@@ -1,10 +1,10 @@
 // The report without --cascade: the signals, the tradeoffs, the set and its formulas.
 import server/scenarios { run_command }
 import ../main { expect_report, report_for, with_tool }
-import ../model { Band, Entries, Entry, Few, Unknowns, affordable_limit }
+import ../model { Band, Entries, Entry, Few, Unknowns, affordable_limit, drawn_unknowns, usual }
 import ../printed { check_report, evaluate, number }
 import ../samples { SmallLimit, SmallSignals }
-import ./cases { saved, usual }
+import ./cases { saved }
 
 test "the report for two signals" with scenarios {
   expect_report("1575.42:2mm 1227.60:2mm --limit 3", saved("l1_l2"))
@@ -85,8 +85,7 @@ test "the printed report agrees with the model" (
   range: Few,
   delay: Few,
 ) with scenarios {
-  metres = [0.0, 0.01, 0.5, 20.0]
-  unknowns = Unknowns { range: metres[range - 1], delay: metres[delay - 1] }
+  unknowns = drawn_unknowns(range, delay, largest: 20.0)
   with_tool(() => run_and_check(entries, affordable_limit(entries, reach), unknowns))
 }
 
