@@ -28,13 +28,12 @@ draw_until() {
   shift
   for _ in $(seq 1000); do
     draw_members "$@"
-    run_timed $signals --limit "$limit" --cascade $errors $first
+    run $signals --limit "$limit" --cascade $errors $first
     if grep -q "$pattern" out err; then return; fi
-    grep -q '^Safe at\|^carriers: --first' out err || { echo "$signals$first: $(cat err)"; exit 1; }
+    grep -q '^Safe at\|^carriers: --first' out err || fail "$signals$first: $(cat err)"
   done
 
-  echo "$signals: no members led to '$pattern'"
-  exit 1
+  fail "$signals: no members led to '$pattern'"
 }
 
 draw_errors() {
@@ -63,7 +62,7 @@ for _ in $(seq $((rounds * 24))); do
   draw_until 'larger --limit' 10 '1 1 1 1' '1 -1 1 -1' '1 1 -1 -1'
   pick 1575.42 1602 2492.028 2492.028
   zero_first=$(echo "$first" | sed 's/first /&0,/g')
-  expect_quick_report "$picked:2mm" $signals --cascade $errors $zero_first
+  expect_exit 0 "$picked:2mm" $signals --cascade $errors $zero_first
   zero_last=$(echo "$first" | sed 's/first [^ ]*/&,0/g')
-  expect_quick_report $signals "$picked:2mm" --cascade $errors $zero_last
+  expect_exit 0 $signals "$picked:2mm" --cascade $errors $zero_last
 done

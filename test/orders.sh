@@ -8,7 +8,7 @@ expect_quick_in_turn() {
   limit=$1
   shift
   for first in "$@"; do
-    expect_quick_report "$@" --limit "$limit"
+    expect_exit 0 "$@" --limit "$limit"
     shift
     set -- "$@" "$first"
   done
@@ -32,5 +32,5 @@ for _ in $(seq "$rounds"); do
 done
 
 # Large coefficients of the quiet signals rule out the most here, so a limit of 16 is far slower.
-expect_quick_report 1800:20000 2000:140000 800:150000 1200:0.002 2800:14000 1400:0.005 2300:0.02 \
+expect_exit 0 1800:20000 2000:140000 800:150000 1200:0.002 2800:14000 1400:0.005 2300:0.02 \
   --limit 32

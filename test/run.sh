@@ -1,17 +1,10 @@
 #!/bin/sh
 # Runs the built program, $PROGRAM, on large inputs, and checks its exit codes.
 set -eu
+. "$(dirname "$0")/program.sh"
 
 expect_line() {
-  tr -s ' ' < out | grep -qE -- "$1" || { echo "expected '$1' in:"; cat out; exit 1; }
-}
-
-expect_exit() {
-  expected=$1
-  shift
-  code=0
-  "$PROGRAM" "$@" > out 2> err || code=$?
-  [ "$code" = "$expected" ] || { echo "$*: exit code $code, not $expected: $(cat err)"; exit 1; }
+  tr -s ' ' < out | grep -qE -- "$1" || fail "expected '$1' in: $(cat out)"
 }
 
 # With the largest limit, GPS has a delay-free combination of the longest possible wavelength.
@@ -46,11 +39,11 @@ for unknowns in '' '--range-error 0 --delay-error 1000000' \
   for search in '--limit 100' '1278.75:2mm --limit 20' '1278.75:2mm 1191.795:1mm --limit 10'; do
     expect_exit 0 1575.42:2mm 1176.45:2mm 1207.14:2mm $search $unknowns --cascade
     expect_line '^Safe at 99.9%: '
-    [ ! -s err ] || { echo "$search: $(cat err)"; exit 1; }
+    [ ! -s err ] || fail "$search: $(cat err)"
   done
 done
 
-# So it is from named members that are as large as they can be.
+# A cascade at those sizes, from named members that are as large as they can be.
 for search in '--limit 100 --first 100,-99,100' \
   '1278.75:2mm --limit 20 --first 19,19,20,-20 --first 19,-20,-19,-19' \
   '1278.75:2mm 1191.795:1mm --limit 10 --first 10,10,9,10,-9'; do
@@ -58,7 +51,7 @@ for search in '--limit 100 --first 100,-99,100' \
   expect_line '^Safe at 99.9%: '
 done
 
-# After these, the best next members are dead ends, and each takes a search to rule out.
+# After these, the best next members are dead ends.
 expect_exit 0 1176.45:1mm 1191.795:0.05 1561.098:2mm 1278.75:2mm 1268.52:2mm --cascade \
   --range-error 0 --delay-error 0 \
   --first 0,-9,-9,10,-10 --first 0,-9,10,-10,-10 --first 0,-9,-10,-9,9
@@ -67,7 +60,7 @@ expect_line '^ C1 0 9 9 -10 10 '
 # Nothing within the limit completes these.
 expect_exit 2 1575.42:2mm 1176.45:2mm 1207.14:2mm 1278.75:2mm --limit 20 --cascade \
   --first 19,19,20,-20 --first 19,-20,-19,-19 --first 18,-18,19,18
-grep -q 'larger --limit' err || { echo "expected a dead end: $(cat err)"; exit 1; }
+grep -q 'larger --limit' err || fail "expected a dead end: $(cat err)"
 
 # With every member named there's nothing to search for, even at the largest limit.
 expect_exit 0 1575.42:0.01 1227.60:0.01 --limit 1000000000 --cascade \
@@ -77,7 +70,7 @@ expect_line '^ C2 999999999 -999999998 '
 # A larger cascade is announced, and still done.
 expect_exit 0 1575.42:0.01 1227.60:0.01 1176.45:0.01 --limit 400 --cascade
 expect_line '^Safe at 99.9%: 2 of 3'
-grep -q 'may take very long' err || { echo "expected a warning"; exit 1; }
+grep -q 'may take very long' err || fail "expected a warning"
 
 # A cascade at the ends of every range.
 expect_exit 0 9e12:9e9 0.000001:0.000001mm --limit 1000 --range-error 1e308 --delay-error 1e308 \
@@ -89,7 +82,6 @@ expect_exit 0 --help
 expect_line '^usage: carriers'
 
 if [ -w /dev/full ]; then
-  code=0
-  "$PROGRAM" 1575.42:2mm > /dev/full 2> err || code=$?
-  [ "$code" = 3 ] || { echo "lost output: exit code $code, not 3"; exit 1; }
+  output=/dev/full
+  expect_exit 3 1575.42:2mm
 fi

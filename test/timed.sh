@@ -1,5 +1,8 @@
 # Helpers for the scripts that time the built program, $PROGRAM, on drawn cases. The draws are the
 # same each time. To try others, or more of them, set SEED or ROUNDS.
+. "$(dirname "$0")/program.sh"
+
+time_limit=10
 seed=${SEED:-1}
 rounds=${ROUNDS:-1}
 
@@ -25,27 +28,4 @@ draw_signals() {
     pick $3
     signals="$signals:$picked"
   done
-}
-
-# The program has to end within ten seconds. Sets $code.
-run_timed() {
-  code=0
-  timeout 10 "$PROGRAM" "$@" > out 2> err || code=$?
-  [ "$code" != 124 ] || { echo "$*: still running after ten seconds"; exit 1; }
-}
-
-expect_quick_report() {
-  run_timed "$@"
-  [ "$code" = 0 ] || { echo "$*: exit code $code: $(cat err)"; exit 1; }
-}
-
-# Within ten seconds, the program has to print its report or a warning. It's stopped at the warning.
-expect_no_silence() {
-  : > err
-  timeout 10 "$PROGRAM" "$@" > out 2> err &
-  until [ -s err ] || ! kill -0 $! 2> /dev/null; do sleep 0.1; done
-  kill $! 2> /dev/null || true
-  wait $! 2> /dev/null || true
-  grep -q '^Safe at\|may take very long' out err \
-    || { echo "$*: no report or warning: $(cat err)"; exit 1; }
 }
