@@ -2,11 +2,10 @@
 part proofs/cascade
 
 import big { Integer }
+import ./allowed { is_allowed, is_within }
 import ./basis { Basis, Draft, members_are_not_enough, members_differ }
-import ./combination { Carriers }
 import ./covariance { Covariance }
 import ./member { Pool, best_member }
-import ./tradeoffs { is_allowed }
 
 // Returns the members in the order of fixing, beginning with those of `start`. Each of the others
 // has the least step error of all the combinations with which the set can still be completed.
@@ -48,11 +47,6 @@ pub spec fn is_cascade(pool: Pool, first: [List<Int>], set: Basis) -> Bool {
     and first.size <= set.rows.size
     and set.rows[..first.size] == first
     and every place in first.size..set.rows.size { is_best_at(pool, set.rows, place) }
-}
-
-// The set has a member for each signal, and each is within the limit and has a wavelength.
-pub spec fn is_within(set: Basis, carriers: Carriers, limit: Int) -> Bool {
-  set.rows.size == carriers.count() and every row in set.rows { is_allowed(carriers, limit, row) }
 }
 
 // Beginning with the members that would have been chosen anyway leads to the same set.

@@ -1,3 +1,4 @@
+import ./allowed { Limit }
 import ./cascade_model { Errors, can_complete, errors_of, expected_cascade }
 import ./figures { Uncertainty }
 import ./model {
@@ -5,7 +6,7 @@ import ./model {
   usual,
 }
 import ./samples { carriers_of, draft_of }
-import ./tradeoffs { Limit, best_tradeoffs }
+import ./tradeoffs { best_tradeoffs }
 
 fn planned(
   signals: Str,

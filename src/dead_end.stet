@@ -6,11 +6,10 @@
 // would bring it to 1.
 part proofs/dead_end
 
+import ./allowed { Limit, is_allowed, is_within }
 import ./basis { Basis, Draft, last_share_is_one, members_are_not_enough }
-import ./cascade { is_within }
 import ./combination { Carriers }
-import ./tradeoffs { Limit, is_allowed }
-import ./vector { dot, dot_negated, values }
+import ./vector { dot, dot_negated }
 
 // What one cycle of each signal adds to a row's share and to its frequency.
 data Weights { shares: List<Int>, lanes: List<Int>, limit: Limit } where shares.size == lanes.size

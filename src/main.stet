@@ -1,5 +1,6 @@
 import cli
 import io
+import ./allowed { Limit, is_allowed }
 import ./basis { Draft }
 import ./cascade { plan_cascade }
 import ./chance { Percent }
@@ -11,7 +12,7 @@ import ./named { Refusal, begins_with, check_spelling, read_draft }
 import ./recommend { recommend }
 import ./report
 import ./signal { Signal }
-import ./tradeoffs { Limit, best_tradeoffs, is_allowed, may_be_slow }
+import ./tradeoffs { best_tradeoffs, may_be_slow }
 import ./vector { dot_unit, is_unit }
 import ./warning { warn_if_slow }
 

@@ -5,15 +5,15 @@
 part proofs/member
 
 import big { Integer }
+import ./allowed { Limit, is_allowed, is_within }
 import ./basis { Basis, Draft, last_share_is_one }
-import ./cascade { is_within }
 import ./combination { Carriers, Combination }
 import ./covariance { Covariance }
 import ./dead_end { is_dead_end }
 import ./errors { count_errors }
 import ./figures { Uncertainty }
 import ./squares { Square, Squares, first_terms_bound, grows_outwards, total }
-import ./tradeoffs { Limit, is_allowed }
+import ./tradeoffs
 import ./vector { dot, values }
 
 // The combinations that members are chosen from, and what settles a tie between them.

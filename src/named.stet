@@ -1,8 +1,7 @@
 // Reads the combinations that the analyst names as a cascade's first members.
+import ./allowed { Limit, is_allowed, is_within, negative_is_allowed }
 import ./basis { Basis, Draft, members_differ }
-import ./cascade { is_within }
 import ./combination { Carriers }
-import ./tradeoffs { Limit, is_allowed, negative_is_allowed }
 import ./vector { dot_negated }
 
 pub table Mistake | message: Str {

@@ -1,6 +1,7 @@
+import ./allowed { Limit }
 import ./model { determinant }
 import ./samples { SmallLimit, SmallSignals, carriers_of, gps, small_carriers }
-import ./tradeoffs { Limit, best_tradeoffs }
+import ./tradeoffs { best_tradeoffs }
 
 const usual = Uncertainty { range: 0.5, first_delay: 0.1 }
 

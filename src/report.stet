@@ -2,12 +2,13 @@
 import big { Integer }
 import printf
 import unicode { Align }
+import ./allowed { is_allowed }
 import ./basis { Basis }
 import ./chance { Chance, Percent, safe_count, so_far }
 import ./combination { Carriers, Combination }
 import ./errors { Step }
 import ./figures { Figures, Uncertainty }
-import ./tradeoffs { is_allowed, is_beaten, is_best_list }
+import ./tradeoffs { is_beaten, is_best_list }
 import ./vector { unit }
 
 const measure_titles: List<Text> = ["wavelength", "noise", "noise", "delay", "delay"]

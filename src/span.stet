@@ -107,15 +107,15 @@ pub fn too_few(count: Size, members: [List<Int>], candidates: [List<Int>]) -> Si
 
   var span = Span(count)
   for at, member in members {
-    invariant span.rows.size == count and is_within(members[..at], span)
+    invariant span.rows.size == count and are_in_span(members[..at], span)
 
     span.add(member)
   }
 
   for at, candidate in candidates {
     invariant span.rows.size == count
-      and is_within(members, span)
-      and is_within(candidates[..at], span)
+      and are_in_span(members, span)
+      and are_in_span(candidates[..at], span)
 
     span.add(candidate)
     if span.is_everything() { return at }

@@ -6,35 +6,10 @@
 part proofs/tradeoffs
 
 import big { Integer }
-import ./combination { Carriers, Combination, Cost, Measures }
+import ./allowed { Limit, is_allowed }
+import ./combination { Carriers, Combination, Cost }
 import ./front { Front }
-import ./vector { dot, dot_le, dot_negated, dot_with_item, squares, values }
-
-// The top of this range keeps the square of a coefficient in an Int.
-pub type Limit = Int where 1 <= it <= 1_000_000_000
-
-// The combinations that compete: those within the limit that have a wavelength. Of a combination
-// and its negative, it's the one with the positive frequency.
-pub spec fn is_allowed(carriers: Carriers, limit: Int, coefficients: [Int]) -> Bool {
-  coefficients.size == carriers.signals.size
-    and coefficients.all(coefficient => -limit <= coefficient <= limit)
-    and carriers.measures(coefficients).lane > 0
-}
-
-// Leaving out the negative frequencies loses nothing. Each is the negative of a combination that
-// competes, with the same wavelength, noise and size of delay.
-pub proof fn negative_is_allowed(carriers: Carriers, limit: Int, coefficients: [Int]) {
-  require coefficients.size == carriers.signals.size, carriers.measures(coefficients).lane < 0
-  require coefficients.all(coefficient => -limit <= coefficient <= limit)
-
-  spec negative = coefficients.map(coefficient => -coefficient)
-  spec measures = carriers.measures(coefficients)
-  claim is_allowed(carriers, limit, negative)
-  claim carriers.measures(negative) == Measures { ..measures, lane: -measures.lane }
-
-  dot_negated(coefficients, negative, carriers.lanes)
-  dot_negated(coefficients, negative, values(carriers.delays))
-}
+import ./vector { dot, dot_le, dot_with_item, squares, values }
 
 // The combination is in the list, or something in the list beats it.
 pub spec fn accounts_for(carriers: Carriers, list: [Combination], coefficients: [Int]) -> Bool {

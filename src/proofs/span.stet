@@ -24,7 +24,7 @@ spec fn misses_all(rows: [List<Integer>], probe: Probe) -> Bool {
 }
 
 // The combinations can tell no more than the span does.
-spec fn is_within(combinations: [List<Int>], span: Span) -> Bool {
+spec fn are_in_span(combinations: [List<Int>], span: Span) -> Bool {
   every probe: Probe {
     if misses_all(span.rows, probe) {
       every row in combinations { misses(row, probe) }
@@ -110,7 +110,7 @@ proof fn no_set_misses(set: Basis, probe: Probe, gap: Int) {
 }
 
 proof fn no_set_within(span: Span, members: [List<Int>], candidates: [List<Int>]) {
-  require is_within(members, span), is_within(candidates, span)
+  require are_in_span(members, span), are_in_span(candidates, span)
   require any i in 0..span.rows.size { span.rows[i][i].value() is not 1 | -1 }
   claim holds_no_set(span.rows.size, members, candidates)
 
