@@ -12,9 +12,9 @@ import ./named { Refusal, begins_with, check_spelling, read_draft }
 import ./recommend { recommend }
 import ./report
 import ./signal { Signal }
-import ./tradeoffs { best_tradeoffs, may_be_slow }
+import ./tradeoffs { best_tradeoffs }
 import ./vector { dot_unit, is_unit }
-import ./warning { warn_if_slow }
+import ./warning { may_be_slow, warn_if_slow }
 
 // Finds whole-number combinations of navigation signals that lengthen the wavelength or cancel
 // atmospheric delay. Each SIGNAL is MHZ:NOISE, with the noise in cycles (1575.42:0.01) or in

@@ -105,16 +105,6 @@ pub fn best_tradeoffs(carriers: Carriers, limit: Limit) -> List<Combination> {
   found
 }
 
-// The search has to look along the plane where the frequency is zero, so at worst its work grows as
-// that plane does. Below this size it took a few seconds at most. A cascade's last step looks along
-// the whole of such a plane, so it's slow sooner.
-pub fn may_be_slow(signal_count: Size, limit: Limit, is_cascade: Bool = false) -> Bool {
-  require signal_count > 0
-
-  plane = (2 * limit + 1).checked_pow(signal_count - 1) else return true
-  plane > if is_cascade { 500_000 } else { 5_000_000 }
-}
-
 fn put_in_order(edit found: List<Combination>) {
   claim is_permutation(found, old found)
   claim every i in 1..found.size { found[i - 1].cost.lane <= found[i].cost.lane }

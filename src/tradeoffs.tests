@@ -79,17 +79,6 @@ test "noise in millimetres ties with the same noise in cycles, and the last digi
   expect listed(carriers_of("599.584916:5.000001mm 599.584916:0.01"), 2) == [[0, 1]]
 }
 
-test "only a large search counts as slow" {
-  expect not may_be_slow(5, 20) and not may_be_slow(1, 1_000_000_000)
-  expect may_be_slow(5, 50) and may_be_slow(40, 1_000_000_000)
-}
-
-test "a cascade is announced sooner, but not at the sizes that have to be quick" {
-  expect may_be_slow(5, 20, is_cascade: true) and may_be_slow(3, 1000, is_cascade: true)
-  (count, limit) = each((3, 100), (4, 20), (5, 10))
-  expect not may_be_slow(count, limit, is_cascade: true)
-}
-
 test "three GLONASS channels have thousands of tradeoffs, which are still found quickly" {
   expect listed(carriers_of("1599.1875:2mm 1604.8125:2mm 1602:2mm"), 1000).size == 1952
 }
