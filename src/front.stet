@@ -4,6 +4,10 @@ import ./combination { Combination, Cost }
 // Close frequencies can have thousands of members, most of which only win on noise. The outline has
 // the few costs that would be left if noise didn't count, and usually saves a look at the rest.
 pub type Front { pub readonly members: List<Combination>, outline: List<Cost> }
+  // No member beats another.
+  claim every a in @members {
+    every b in @members { not a.cost.value().is_better(b.cost.value()) }
+  }
   claim every member in @members {
     any edge in @outline {
       edge.lane <= member.cost.lane and edge.delay.value() <= member.cost.delay.value()
@@ -23,8 +27,15 @@ pub fn Front.beats(self, cost: Cost) -> Bool {
     and @members.any(member => member.cost.beats(cost))
 }
 
-// Drops the members that the newcomer beats.
+// Adds a combination that no member beats, and drops the members that it beats.
 pub fn Front.add(edit self, take newcomer: Combination) {
+  proved require every rival in @members { not rival.cost.value().is_better(newcomer.cost.value()) }
+  claim @members.has(old newcomer)
+  claim every member in @members { (old @members).has(member) or member == old newcomer }
+  claim every member in old @members {
+    @members.has(member) or (old newcomer).cost.value().is_better(member.cost.value())
+  }
+
   cost = newcomer.cost
   if not @outline.any(edge => is_no_worse_but_for_noise(edge, cost)) {
     @outline.retain(edge => not is_no_worse_but_for_noise(cost, edge))

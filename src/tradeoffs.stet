@@ -88,8 +88,9 @@ pub fn best_tradeoffs(carriers: Carriers, limit: Limit) -> List<Combination> {
   claim every i in 1..result.size { result[i - 1].cost.lane <= result[i].cost.lane }
   claim terminates
 
-  var found = search_outwards(carriers, limit).members
-  proof front_is_best(carriers, limit, found)
+  front = search_outwards(carriers, limit)
+  proof front_is_best(carriers, limit, front)
+  var found = front.members
   put_in_order(edit found)
   prove every rival: List<Int> {
     every listed in found {
@@ -122,7 +123,7 @@ fn is_listed_before(a: Combination, b: Combination) -> Bool {
 // beaten by one with no more noise, so the quietest slab goes next. In any other order, the search
 // could go through a wide region that has nothing good, with nothing yet found to rule it out.
 fn search_outwards(carriers: Carriers, limit: Limit) -> Front {
-  claim is_front(carriers, result.members)
+  claim are_measured(carriers, result.members)
   claim every member in result.members { is_allowed(carriers, limit, member.coefficients) }
   claim every other: List<Int> {
     if is_allowed(carriers, limit, other) { accounts_for(carriers, result.members, other) }
@@ -136,7 +137,7 @@ fn search_outwards(carriers: Carriers, limit: Limit) -> Front {
       0 <= reach <= limit and low.coefficients[i] == -reach
     }
 
-    invariant is_front(carriers, found.members)
+    invariant are_measured(carriers, found.members)
     invariant every member in found.members { is_allowed(carriers, limit, member.coefficients) }
     invariant every other: List<Int> {
       if is_in_box(other, low.coefficients, high.coefficients)
@@ -206,9 +207,9 @@ fn search(
   proved require low.is_measured(carriers) and high.is_measured(carriers)
   proved require is_in_box(low.coefficients, low.coefficients, high.coefficients)
   proved require variance.value() == least_variance(carriers, low.coefficients, high.coefficients)
-  proved require is_front(carriers, found.members)
+  proved require are_measured(carriers, found.members)
   decreases high.coefficients.sum() - low.coefficients.sum()
-  claim is_front(carriers, found.members)
+  claim are_measured(carriers, found.members)
   claim every member in found.members {
     (old found.members).has(member)
       or is_in_box(member.coefficients, low.coefficients, high.coefficients)
@@ -244,7 +245,7 @@ fn search(
   side = widest_side(low.coefficients, high.coefficients) else {
     prove low.coefficients == high.coefficients
     proof variance_of_one(carriers, low.coefficients)
-    admit(carriers, Combination { coefficients: copy low.coefficients, cost: best }, edit found)
+    found.add(Combination { coefficients: copy low.coefficients, cost: best })
     return
   }
 
@@ -278,24 +279,6 @@ fn search(
     rise = weight.mul_int(least_square(first, middle) - before)
     search(carriers, low, lower_high, best.variance.add(rise), edit found)
   }
-}
-
-// Adds a combination that none of those found beats, and drops those that it beats.
-fn admit(carriers: Carriers, take newcomer: Combination, edit found: Front) {
-  proved require is_front(carriers, found.members) and is_true(carriers, newcomer)
-  proved require every rival in found.members {
-    not rival.cost.value().is_better(newcomer.cost.value())
-  }
-
-  claim is_front(carriers, found.members) and found.members.has(old newcomer)
-  claim every member in found.members { (old found.members).has(member) or member == old newcomer }
-  claim every other: List<Int> {
-    if accounts_for(carriers, old found.members, other) {
-      accounts_for(carriers, found.members, other)
-    }
-  }
-
-  found.add(newcomer)
 }
 
 // The least square of a number from `first` to `last`.

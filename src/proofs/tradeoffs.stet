@@ -7,15 +7,10 @@ spec fn Corner.is_measured(self, carriers: Carriers) -> Bool {
     and @delay.value() == dot(@coefficients, values(carriers.delays))
 }
 
-spec fn is_true(carriers: Carriers, combination: Combination) -> Bool {
-  combination.cost.value() == carriers.measures(combination.coefficients)
-    and combination.cost.lane > 0
-}
-
-// Every member has its true cost, and none beats another.
-spec fn is_front(carriers: Carriers, found: [Combination]) -> Bool {
-  (every member in found { is_true(carriers, member) }) and every a in found {
-    every b in found { not a.cost.value().is_better(b.cost.value()) }
+// Each combination has a wavelength, and its true cost.
+spec fn are_measured(carriers: Carriers, combinations: [Combination]) -> Bool {
+  every each in combinations {
+    each.cost.value() == carriers.measures(each.coefficients) and each.cost.lane > 0
   }
 }
 
@@ -116,12 +111,12 @@ proof fn scaled_down(a: Int, b: Int, small: Int, large: Int) {
 }
 
 // If a rival beat a member, then so would the member that accounts for that rival.
-proof fn front_is_best(carriers: Carriers, limit: Int, found: [Combination]) {
-  require is_front(carriers, found)
-  require every member in found { is_allowed(carriers, limit, member.coefficients) }
+proof fn front_is_best(carriers: Carriers, limit: Int, found: Front) {
+  require are_measured(carriers, found.members)
+  require every member in found.members { is_allowed(carriers, limit, member.coefficients) }
   require every other: List<Int> {
-    if is_allowed(carriers, limit, other) { accounts_for(carriers, found, other) }
+    if is_allowed(carriers, limit, other) { accounts_for(carriers, found.members, other) }
   }
 
-  claim is_best_list(carriers, limit, found)
+  claim is_best_list(carriers, limit, found.members)
 }
