@@ -150,28 +150,31 @@ fn search_outwards(carriers: Carriers, limit: Limit) -> Front {
     near = high.coefficients[side] + 1
     far = min(near + near / 4, limit)  // A thicker slab would mix quiet and noisy combinations.
     variance = carriers.variances[side].mul_int(near * near)
-    (upper_low, lower_high) = (low.moved(carriers, side, near), high.moved(carriers, side, -near))
     (wider_low, wider_high) = (low.moved(carriers, side, -far), high.moved(carriers, side, far))
+
+    // On that side, the top slab runs from `near` to `far`, and the bottom one is its mirror image.
+    top_slab_low = low.moved(carriers, side, near)
+    bottom_slab_high = high.moved(carriers, side, -near)
     proof no_variance_around_zero(carriers, low.coefficients, high.coefficients)
-    proof variance_of_half(
-      carriers, low.coefficients, high.coefficients, upper_low.coefficients,
+    proof variance_with_new_side(
+      carriers, low.coefficients, high.coefficients, top_slab_low.coefficients,
       wider_high.coefficients, side,
     )
-    proof variance_of_half(
+    proof variance_with_new_side(
       carriers, low.coefficients, high.coefficients, wider_low.coefficients,
-      lower_high.coefficients, side,
+      bottom_slab_high.coefficients, side,
     )
 
     // The box and the two slabs make up the wider box.
     prove every other: List<Int> {
       is_in_box(other, wider_low.coefficients, wider_high.coefficients)
         == (is_in_box(other, low.coefficients, high.coefficients)
-          or is_in_box(other, upper_low.coefficients, wider_high.coefficients)
-          or is_in_box(other, wider_low.coefficients, lower_high.coefficients))
+          or is_in_box(other, top_slab_low.coefficients, wider_high.coefficients)
+          or is_in_box(other, wider_low.coefficients, bottom_slab_high.coefficients))
     }
 
-    search(carriers, upper_low, wider_high, variance, edit found)
-    search(carriers, wider_low, lower_high, variance, edit found)
+    search_box(carriers, top_slab_low, wider_high, variance, edit found)
+    search_box(carriers, wider_low, bottom_slab_high, variance, edit found)
     (low, high) = (wider_low, wider_high)
   }
 }
@@ -195,9 +198,9 @@ fn quietest_side(carriers: Carriers, reach: [Int], limit: Limit) -> Size? {
   (try quietest).0
 }
 
-// Updates `found` with the combinations in the box from `low` to `high`. `variance` is the least
-// that any of them has.
-fn search(
+// Updates `found` with the combinations in the box from `low` to `high`, by searching its halves.
+// `variance` is the least that any of them has.
+fn search_box(
   carriers: Carriers,
   low: Corner,
   high: Corner,
@@ -255,10 +258,10 @@ fn search(
   upper_low = low.moved(carriers, side, middle + 1)
   weight = carriers.variances[side]
   before = least_square(first, last)
-  proof variance_of_half(
+  proof variance_with_new_side(
     carriers, low.coefficients, high.coefficients, low.coefficients, lower_high.coefficients, side,
   )
-  proof variance_of_half(
+  proof variance_with_new_side(
     carriers, low.coefficients, high.coefficients, upper_low.coefficients, high.coefficients, side,
   )
 
@@ -271,13 +274,13 @@ fn search(
 
   // The half that's nearer to zero goes first, since its low noise rules out the most.
   if middle >= 0 {
-    search(carriers, low, lower_high, best.variance, edit found)
+    search_box(carriers, low, lower_high, best.variance, edit found)
     rise = weight.mul_int(least_square(middle + 1, last) - before)
-    search(carriers, upper_low, high, best.variance.add(rise), edit found)
+    search_box(carriers, upper_low, high, best.variance.add(rise), edit found)
   } else {
-    search(carriers, upper_low, high, best.variance, edit found)
+    search_box(carriers, upper_low, high, best.variance, edit found)
     rise = weight.mul_int(least_square(first, middle) - before)
-    search(carriers, low, lower_high, best.variance.add(rise), edit found)
+    search_box(carriers, low, lower_high, best.variance.add(rise), edit found)
   }
 }
 

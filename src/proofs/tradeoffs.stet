@@ -66,8 +66,8 @@ proof fn variance_of_one(carriers: Carriers, point: [Int]) {
   prove least_squares(point, point) == squares(point)
 }
 
-// Narrowing one side of a box changes just that side's share of the variance.
-proof fn variance_of_half(
+// A new range for one side of a box changes just that side's share of the variance.
+proof fn variance_with_new_side(
   carriers: Carriers,
   low: [Int],
   high: [Int],
