@@ -11,7 +11,7 @@ import ./member { Pool, best_member }
 // has the least step error of all the combinations with which the set can still be completed.
 // Returns none if no set within the limit has the members of `start`.
 pub fn plan_cascade(pool: Pool, start: Draft) -> Basis? {
-  proved require pool.errors.entries.size == pool.carriers.count()
+  proved require pool.covariance.entries.size == pool.carriers.count()
   proved require start.columns.size == pool.carriers.count()
   proved require every row in start.members { is_allowed(pool.carriers, pool.limit, row) }
   claim if result is some(set) { is_cascade(pool, start.members, set) }
@@ -27,18 +27,18 @@ pub fn plan_cascade(pool: Pool, start: Draft) -> Basis? {
   _signals = Basis(pool.carriers.count())
   prove is_within(_signals, pool.carriers, pool.limit)
 
-  var errors = copy pool.errors
+  var covariance = copy pool.covariance
   spec var factor = Factor { value: 1 }
   for place, row in start.members {
-    invariant is_left(errors, factor.value, pool, start.members[..place])
+    invariant is_left(covariance, factor.value, pool, start.members[..place])
 
-    (left, common) = errors.given(row)
-    proof still_left(pool, start.members[..place], errors, factor, row, left, common)
+    (left, common) = covariance.given(row)
+    proof still_left(pool, start.members[..place], covariance, factor, row, left, common)
     spec factor = Factor { value: factor.value * factor.value * common.value() }
-    errors = left
+    covariance = left
   }
 
-  complete(pool, start, errors, proof_only(factor))
+  complete(pool, start, covariance, proof_only(factor))
 }
 
 // The set begins with `first`, and each member after those is the best that it could be.
@@ -73,21 +73,21 @@ spec fn is_best_at(pool: Pool, members: [List<Int>], place: Int) -> Bool {
         fixed.has(rival)
           or not pool.prefers(
             rival,
-            pool.errors.after(fixed, rival, rival),
+            pool.covariance.after(fixed, rival, rival),
             chosen,
-            pool.errors.after(fixed, chosen, chosen),
+            pool.covariance.after(fixed, chosen, chosen),
           )
       }
     }
   }
 }
 
-// `errors` is what's left once the draft's members are fixed. A draft can always be completed, but
-// perhaps only from beyond the limit, and then the member that led there is ruled out.
-fn complete(pool: Pool, draft: Draft, errors: Covariance, factor: ProofOnly<Factor>) -> Basis? {
+// `covariance` is what's left once the draft's members are fixed. A draft can always be completed,
+// but perhaps only from beyond the limit, and then the member that led there is ruled out.
+fn complete(pool: Pool, draft: Draft, covariance: Covariance, factor: ProofOnly<Factor>) -> Basis? {
   proved require draft.columns.size == pool.carriers.count()
   proved require every row in draft.members { is_allowed(pool.carriers, pool.limit, row) }
-  proved require is_left(errors, factor.value, pool, draft.members)
+  proved require is_left(covariance, factor.value, pool, draft.members)
   decreases draft.open_places()
   claim if result is some(set) { is_cascade(pool, draft.members, set) }
   claim every other: Basis {
@@ -103,13 +103,13 @@ fn complete(pool: Pool, draft: Draft, errors: Covariance, factor: ProofOnly<Fact
     // Ruling those out loses no set.
     invariant are_dead_ends(pool, draft, ruled_out)
 
-    row = try best_member(pool, draft, errors, ruled_out)
+    row = try best_member(pool, draft, covariance, ruled_out)
     larger = draft.with_member(row) else panic("the search only finds members that fit")
-    (left, common) = errors.given(row)
-    proof still_left(pool, draft.members, errors, factor, row, left, common)
+    (left, common) = covariance.given(row)
+    proof still_left(pool, draft.members, covariance, factor, row, left, common)
     spec next = Factor { value: factor.value * factor.value * common.value() }
     if complete(pool, larger, left, proof_only(next)) is some(set) {
-      proof best_of_the_rest(pool, draft, errors, factor, ruled_out, set.rows)
+      proof best_of_the_rest(pool, draft, covariance, factor, ruled_out, set.rows)
       return set
     }
 

@@ -1,5 +1,5 @@
 import ./allowed { Limit }
-import ./cascade_model { Errors, can_complete, errors_of, expected_cascade }
+import ./cascade_model { CovarianceTable, can_complete, covariance_table, expected_cascade }
 import ./figures { Uncertainty }
 import ./model {
   Band, Entries, Entry, Few, Unknowns, affordable_limit, candidates, drawn_unknowns, typed_signals,
@@ -22,7 +22,7 @@ fn planned(
 
 fn check(entries: [Entry], limit: Limit, unknowns: Unknowns) {
   expect planned(typed_signals(entries), limit, unknowns)
-    == expected_cascade(errors_of(entries, unknowns), candidates(entries, limit))
+    == expected_cascade(covariance_table(entries, unknowns), candidates(entries, limit))
 }
 
 test "the cascade is the model's" (entries: Entries, reach: Few, range: Few, delay: Few) {
@@ -57,7 +57,7 @@ test "the cascade is the model's from any first members" (
 
   unknowns = drawn_unknowns(range, delay)
   expect planned(typed_signals(entries), limit, unknowns, first)
-    == expected_cascade(errors_of(entries, unknowns), all, first)
+    == expected_cascade(covariance_table(entries, unknowns), all, first)
 }
 
 test "one signal is its own cascade, at any limit" {
@@ -84,15 +84,15 @@ test "a member is passed over if the set couldn't then be completed within the l
   draft = draft_of(5, tempting)
   sources =
     List.filled_by(5, at => draft.columns[at].map(entry => entry.mul_int(Int(1000).pow(at))))
-  errors = Covariance(5, sources)
+  covariance = Covariance(5, sources)
 
   entries = List.filled(5, Entry { frequency: :real(:l1), level: :centicycles(1) })
   carriers = carriers_of(typed_signals(entries))
   listed = best_tradeoffs(carriers, 3).map(tradeoff => copy tradeoff.coefficients)
-  pool = Pool { carriers, limit: 3, listed, errors }
+  pool = Pool { carriers, limit: 3, listed, covariance }
   set = plan_cascade(pool, draft_of(5, [])) else panic("there's always a set")
   expect set.rows[..3] == tempting[..3] and set.rows[3] != tempting[3]
-  table = Errors { table: errors.entries, scale: Integer.from_int(1) }
+  table = CovarianceTable { table: covariance.entries, scale: Integer.from_int(1) }
   expect set.rows == expected_cascade(table, candidates(entries, 3))
 
   expect plan_cascade(pool, draft_of(5, tempting[..3]))?.rows == set.rows

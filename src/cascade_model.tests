@@ -15,9 +15,9 @@ fn decimal_fraction(number: F64) -> Fraction {
 }
 
 // The covariances of the signals' counts, the range and the delay, in that order, times `scale`.
-pub data Errors { table: List<List<Integer>>, scale: Integer }
+pub data CovarianceTable { table: List<List<Integer>>, scale: Integer }
 
-pub fn errors_of(entries: [Entry], unknowns: Unknowns) -> Errors {
+pub fn covariance_table(entries: [Entry], unknowns: Unknowns) -> CovarianceTable {
   (zero, one) = (fraction(0, 1), fraction(1, 1))
   first = fraction(entries[0].hertz(), 1)
   per_range = entries.map(entry => fraction(entry.hertz(), light)) + [one, zero]
@@ -36,7 +36,7 @@ pub fn errors_of(entries: [Entry], unknowns: Unknowns) -> Errors {
     scale = scale.mul(quotient(lowest, lowest.magnitude.gcd(scale.magnitude).to_integer()))
   }
 
-  Errors {
+  CovarianceTable {
     table: table.map(row => row.map(entry => quotient(entry.above.mul(scale), entry.below))),
     scale,
   }
@@ -46,7 +46,7 @@ fn quotient(a: Integer, b: Integer) -> Integer {
   (a.div_rem_floor(b) else panic("expected a divisor")).quotient
 }
 
-fn Errors.between(self, a: [Int], b: [Int]) -> Integer {
+fn CovarianceTable.between(self, a: [Int], b: [Int]) -> Integer {
   var total = Integer.from_int(0)
   for i, x in a {
     for j, y in b { total = total.add(@table[i][j].mul_int(x * y)) }
@@ -67,19 +67,19 @@ fn wide_determinant(rows: [List<Integer>]) -> Integer {
 }
 
 // The determinant of the rows' covariances. It's the product of their step variances.
-fn Errors.volume(self, rows: [List<Int>]) -> Integer {
+fn CovarianceTable.volume(self, rows: [List<Int>]) -> Integer {
   wide_determinant(rows.map(a => rows.map(b => @between(a, b))))
 }
 
-pub fn Errors.deviation(self, row: [Int], given: [List<Int>]) -> F64 {
+pub fn CovarianceTable.deviation(self, row: [Int], given: [List<Int>]) -> F64 {
   Fraction { above: @volume(given + [row]), below: @volume(given).mul(@scale) }.float().sqrt()
 }
 
-pub fn Errors.range(self, given: [List<Int>]) -> F64 {
+pub fn CovarianceTable.range(self, given: [List<Int>]) -> F64 {
   @deviation(alone(@table.size, @table.size - 2), given)
 }
 
-pub fn Errors.delay(self, given: [List<Int>]) -> F64 {
+pub fn CovarianceTable.delay(self, given: [List<Int>]) -> F64 {
   @deviation(alone(@table.size, @table.size - 1), given)
 }
 
@@ -98,7 +98,11 @@ pub fn can_complete(rows: [List<Int>], all: [Exact]) -> Bool {
 }
 
 // The members in their order. Those after `first` are chosen from `all`.
-pub fn expected_cascade(errors: Errors, all: [Exact], first: [List<Int>] = []) -> List<List<Int>> {
+pub fn expected_cascade(
+  errors: CovarianceTable,
+  all: [Exact],
+  first: [List<Int>] = [],
+) -> List<List<Int>> {
   listed = unbeaten(all)
   var members = copy first
   for _ in first.size..all[0].coefficients.size {

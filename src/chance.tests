@@ -1,13 +1,13 @@
 fn percent(text: Str) -> Percent { Percent.read(text) else panic("expected a percentage") }
 
-fn safe_among(errors: [F64], asked: Str) -> Size {
-  safe_count(errors.map(error => Chance.of_rounding(error)), percent(asked))
+fn safe_among(step_errors: [F64], asked: Str) -> Size {
+  safe_count(step_errors.map(error => Chance.of_rounding(error)), percent(asked))
 }
 
 // One, two and three standard deviations hold 68.268949%, 95.449974% and 99.730020%.
 test "a chance is rounded down, and is never certain" {
-  errors = [0.5, 0.25, 0.5 / 3.0, 0.01, 1e-300, 1e9, F64.infinity()]
-  expect errors.map(error => Chance.of_rounding(error).percent_text())
+  step_errors = [0.5, 0.25, 0.5 / 3.0, 0.01, 1e-300, 1e9, F64.infinity()]
+  expect step_errors.map(error => Chance.of_rounding(error).percent_text())
     == ["68.2689", "95.4499", "99.7300", "99.9999", "99.9999", "0.0000", "0.0000"]
 }
 

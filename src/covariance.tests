@@ -3,10 +3,10 @@ fn covariance_of(sources: [List<Int>]) -> Covariance {
 }
 
 test "independent errors add in squares, and a shared one cancels" {
-  errors = covariance_of([[3, 0], [0, 4], [12, 12]])
-  expect errors.variance([1, 0]).to_int() == 9 + 144
-  expect errors.variance([1, 1]).to_int() == 9 + 16 + 576
-  expect errors.variance([1, -1]).to_int() == 9 + 16
+  covariance = covariance_of([[3, 0], [0, 4], [12, 12]])
+  expect covariance.variance([1, 0]).to_int() == 9 + 144
+  expect covariance.variance([1, 1]).to_int() == 9 + 16 + 576
+  expect covariance.variance([1, -1]).to_int() == 9 + 16
 }
 
 test "a known error is gone, and takes away what it shares" {
@@ -18,6 +18,6 @@ test "a known error is gone, and takes away what it shares" {
 }
 
 test "nothing is left once every error is known" {
-  errors = covariance_of([[2, 0], [0, 2], [4, 4]])
-  expect errors.given([1, -1]).0.given([4, -3]).0 == covariance_of([[0, 0]])
+  covariance = covariance_of([[2, 0], [0, 2], [4, 4]])
+  expect covariance.given([1, -1]).0.given([4, -3]).0 == covariance_of([[0, 0]])
 }

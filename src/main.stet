@@ -5,7 +5,7 @@ import ./basis { Draft }
 import ./cascade { plan_cascade }
 import ./chance { Percent }
 import ./combination { Carriers }
-import ./errors { steps }
+import ./error_budget { steps }
 import ./figures { Metres, Uncertainty }
 import ./member { Pool }
 import ./named { Refusal, begins_with, check_spelling, read_draft }

@@ -10,7 +10,7 @@ import ./basis { Basis, Draft, last_share_is_one }
 import ./combination { Carriers, Combination }
 import ./covariance { Covariance }
 import ./dead_end { is_dead_end }
-import ./errors { count_errors }
+import ./error_budget { count_covariance }
 import ./figures { Uncertainty }
 import ./squares { Square, Squares, first_terms_bound, grows_outwards, total }
 import ./tradeoffs
@@ -21,7 +21,7 @@ pub data Pool {
   carriers: Carriers,
   limit: Limit,
   listed: List<List<Int>>,
-  errors: Covariance,  // before any count is fixed
+  covariance: Covariance,  // before any count is fixed
 }
 
 pub fn Pool.new(
@@ -34,14 +34,14 @@ pub fn Pool.new(
     carriers,
     limit,
     listed: tradeoffs.map(tradeoff => copy tradeoff.coefficients),
-    errors: count_errors(carriers, uncertainty),
+    covariance: count_covariance(carriers, uncertainty),
   }
 }
 
 // Whether `a` would be chosen over `b`, if their step errors were equal.
 pub spec fn Pool.wins_tie(self, a: [Int], b: [Int]) -> Bool {
   if @listed.has(a) != @listed.has(b) { return @listed.has(a) }
-  (a_alone, b_alone) = (@errors.between(a, a), @errors.between(b, b))
+  (a_alone, b_alone) = (@covariance.between(a, a), @covariance.between(b, b))
   a_alone < b_alone or (a_alone == b_alone and a > b)
 }
 
@@ -77,15 +77,15 @@ data Search {
 }
 
 // The best combination that the draft can take, apart from those that are ruled out, and perhaps
-// other dead ends. `errors` is what's left once the draft's members are fixed.
+// other dead ends. `covariance` is what's left once the draft's members are fixed.
 pub fn best_member(
   pool: Pool,
   draft: Draft,
-  errors: Covariance,
+  covariance: Covariance,
   ruled_out: [List<Int>],
 ) -> List<Int>? {
   proved require draft.open_places() > 0 and draft.columns.size == pool.carriers.count()
-  proved require errors.entries.size == draft.columns.size
+  proved require covariance.entries.size == draft.columns.size
   claim if result is some(row) {
     is_allowed(pool.carriers, pool.limit, row) and not ruled_out.has(row)
   }
@@ -93,12 +93,17 @@ pub fn best_member(
   claim every other: List<Int> {
     if pool.could_add(draft, other) and not ruled_out.has(other) {
       result is some(row)
-        and not pool.prefers(other, errors.between(other, other), row, errors.between(row, row))
+        and not pool.prefers(
+          other,
+          covariance.between(other, other),
+          row,
+          covariance.between(row, row),
+        )
     }
   }
 
-  squares = Squares(errors)
-  ceiling = if is_last_step(draft, errors) { some(copy squares.scale) } else { none }
+  squares = Squares(covariance)
+  ceiling = if is_last_step(draft, covariance) { some(copy squares.scale) } else { none }
   search = Search { pool, draft, ruled_out, terms: copy squares.terms, ceiling }
   var best: Candidate? = none
   _ = search.explore([], Integer.from_int(0), edit best)
@@ -107,10 +112,10 @@ pub fn best_member(
 
 // With one place open, the only error left is that place's, and whatever can fill it has a variance
 // of 1. Few rows can, so without that ceiling the search would try most of the others.
-fn is_last_step(draft: Draft, errors: Covariance) -> Bool {
+fn is_last_step(draft: Draft, covariance: Covariance) -> Bool {
   claim every row: List<Int> {
     if result and row.size == draft.columns.size and draft.could_take(row) {
-      errors.between(row, row) == 1
+      covariance.between(row, row) == 1
     }
   }
 
@@ -122,7 +127,7 @@ fn is_last_step(draft: Draft, errors: Covariance) -> Bool {
     last_share_is_one(draft, row)
   }
 
-  errors == Covariance(draft.columns.size, [last])
+  covariance == Covariance(draft.columns.size, [last])
 }
 
 fn Search.is_too_large(self, step: Integer, best: Candidate?) -> Bool {
@@ -204,7 +209,7 @@ fn Search.consider(self, row: [Int], step: Integer, edit best: Candidate?) {
     row,
     step,
     is_listed: @pool.listed.has(row),
-    alone: @pool.errors.variance(row),
+    alone: @pool.covariance.variance(row),
   }
 
   if best is some(rival) and not candidate.precedes(rival) { return }

@@ -1,14 +1,14 @@
 import ./samples { carriers_of, draft_of, gps }
 
 fn pool_of(carriers: Carriers, limit: Limit, listed: [List<Int>] = []) -> Pool {
-  errors = count_errors(carriers, Uncertainty { range: 0.5, first_delay: 0.1 })
-  Pool { carriers, limit, listed, errors }
+  covariance = count_covariance(carriers, Uncertainty { range: 0.5, first_delay: 0.1 })
+  Pool { carriers, limit, listed, covariance }
 }
 
 fn best_after(pool: Pool, members: [List<Int>], ruled_out: [List<Int>] = []) -> List<Int>? {
-  var errors = copy pool.errors
-  for member in members { errors = errors.given(member).0 }
-  best_member(pool, draft_of(pool.carriers.count(), members), errors, ruled_out)
+  var covariance = copy pool.covariance
+  for member in members { covariance = covariance.given(member).0 }
+  best_member(pool, draft_of(pool.carriers.count(), members), covariance, ruled_out)
 }
 
 test "GPS starts with the extra-wide lane, which can't be taken again" {
@@ -37,6 +37,7 @@ test "the last step has a ceiling" {
   pool = pool_of(gps(), 10)
   first = draft_of(3, [[0, 1, -1]])
   second = draft_of(3, [[0, 1, -1], [1, -7, 6]])
-  errors = pool.errors.given([0, 1, -1]).0
-  expect not is_last_step(first, errors) and is_last_step(second, errors.given([1, -7, 6]).0)
+  covariance = pool.covariance.given([0, 1, -1]).0
+  expect not is_last_step(first, covariance)
+    and is_last_step(second, covariance.given([1, -7, 6]).0)
 }

@@ -1,5 +1,5 @@
 // Reads the printed report back, and compares it with the model.
-import ./cascade_model { Errors, chance_of, errors_of, expected_cascade }
+import ./cascade_model { CovarianceTable, chance_of, covariance_table, expected_cascade }
 import ./model { Entry, Exact, Unknowns, alone, candidates, determinant, exact, subsets, unbeaten }
 
 const no_delay_free_line = "No combination within this limit is delay-free."
@@ -103,9 +103,9 @@ fn check_choice(members: [Exact], entries: [Entry], unknowns: Unknowns, all: [Ex
   }
 
   // The program rounds differently, so errors that agree to 14 digits count as a tie.
-  errors = members.map(member => member.error(first, unknowns) * (1.0 - 1e-14))
+  expected_errors = members.map(member => member.error(first, unknowns) * (1.0 - 1e-14))
   for place in 1..members.size {
-    expect errors[place - 1] <= members[place].error(first, unknowns)
+    expect expected_errors[place - 1] <= members[place].error(first, unknowns)
   }
 
   // A beaten signal is the worst kind of member.
@@ -127,7 +127,7 @@ fn check_choice(members: [Exact], entries: [Entry], unknowns: Unknowns, all: [Ex
     for place, member in members {
       if other.has(member.coefficients) { continue }
       expect newcomers.any(
-        pick => (are_beaten[place], errors[place]) <= (choices[pick].0, choices[pick].1)
+        pick => (are_beaten[place], expected_errors[place]) <= (choices[pick].0, choices[pick].1)
       )
     }
   }
@@ -165,17 +165,17 @@ fn shows_chance(cell: Str, chance: F64) -> Bool {
   part.size == 4 and millionths < 1e6 and -slack <= chance * 1e6 - millionths < 1.0 + slack
 }
 
-fn check_steps(lines: [Str], errors: Errors, members: [List<Int>], percent: F64) {
+fn check_steps(lines: [Str], covariance: CovarianceTable, members: [List<Int>], percent: F64) {
   expect lines.size == 4 + members.size
   var so_far = 1.0, safe = 0
   for place, member in members {
     cells = lines[3 + place].words().list()
-    error = errors.deviation(member, members[..place])
+    error = covariance.deviation(member, members[..place])
     so_far *= chance_of(error)
     expect cells[0] == "C{place + 1}" and shows(cells[1], error, 4)
     expect shows_chance(cells[2], chance_of(error)) and shows_chance(cells[3], so_far)
-    expect shows(cells[4], errors.range(members[..=place]), 4)
-    expect shows(cells[5], errors.delay(members[..=place]), 4)
+    expect shows(cells[4], covariance.range(members[..=place]), 4)
+    expect shows(cells[5], covariance.delay(members[..=place]), 4)
     is_safe = so_far * 100.0 >= percent
     expect cells[6..].join(" ") == if is_safe { "safe" } else { "" }
     if is_safe { safe += 1 }
@@ -200,9 +200,9 @@ pub fn check_cascade(
   check_tradeoffs(sections[1], entries, limit, all)
   members = check_set(sections[2], entries, unknowns, all)
   check_formulas(sections[3], members)
-  errors = errors_of(entries, unknowns)
+  covariance = covariance_table(entries, unknowns)
   rows = members.map(member => copy member.coefficients)
-  expect rows == expected_cascade(errors, all, first)
-  check_steps(sections[4], errors, rows, percent)
+  expect rows == expected_cascade(covariance, all, first)
+  check_steps(sections[4], covariance, rows, percent)
   rows
 }

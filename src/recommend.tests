@@ -30,8 +30,10 @@ test "GPS gets three wide lanes" {
 test "Galileo gets a set that can be rounded, though no single exchange leads to it" {
   carriers = carriers_of("1575.42:2mm 1176.45:2mm 1207.14:2mm 1278.75:2mm")
   uncertainty = Uncertainty { range: 0.02, first_delay: 5.0 }
-  errors = recommended(carriers, 10, uncertainty).map(row => error_of(carriers, row, uncertainty))
-  expect errors.map(error => error.to_fixed(2)).sorted() == ["0.08", "0.11", "0.12", "0.19"]
+  expected_errors =
+    recommended(carriers, 10, uncertainty).map(row => error_of(carriers, row, uncertainty))
+  expect expected_errors.map(error => error.to_fixed(2)).sorted()
+    == ["0.08", "0.11", "0.12", "0.19"]
 }
 
 test "no beaten signal stays if two exchanges at once would drop it" {

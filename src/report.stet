@@ -6,7 +6,7 @@ import ./allowed { is_allowed }
 import ./basis { Basis }
 import ./chance { Chance, Percent, safe_count, so_far }
 import ./combination { Carriers, Combination }
-import ./errors { Step }
+import ./error_budget { Step }
 import ./figures { Figures, Uncertainty }
 import ./tradeoffs { is_beaten, is_best_list }
 import ./vector { unit }
@@ -103,10 +103,10 @@ pub fn set_section(
   // No member has a coefficient beyond the limit, or lacks a wavelength.
   proved require every row in basis.rows { is_allowed(carriers, limit, row) }
 
-  errors = basis.rows.map(row => Figures(carriers, row).expected_error(uncertainty))
-  places = List.filled_by(errors.size, at => at)
+  expected_errors = basis.rows.map(row => Figures(carriers, row).expected_error(uncertainty))
+  places = List.filled_by(expected_errors.size, at => at)
   order = match listing {
-    :by_error => places.sorted_by(at => errors[at])
+    :by_error => places.sorted_by(at => expected_errors[at])
     :as_fixed => places
   }
 
@@ -118,7 +118,7 @@ pub fn set_section(
   for place, at in order {
     member = carriers.combine(basis.rows[at])
     var row = [member_name(place)] + combination_cells(carriers, member)
-    row.push(number_text(errors[at], 4))
+    row.push(number_text(expected_errors[at], 4))
     row.append(member_notes(carriers, limit, tradeoffs, member))
     rows.push(row)
   }

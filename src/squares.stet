@@ -26,38 +26,41 @@ pub spec fn total(terms: [Square], row: [Int]) -> Int { terms.sum(term => term.o
 pub data Squares { terms: List<Square>, scale: Integer }
 
 // The terms add up to the variance times `scale`.
-pub spec fn Squares.add_up_to(self, errors: Covariance) -> Bool {
+pub spec fn Squares.add_up_to(self, covariance: Covariance) -> Bool {
   @scale.value() > 0
-    and @terms.size == errors.entries.size
+    and @terms.size == covariance.entries.size
     and (every at, term in @terms { term.earlier.size == at })
     and every row: List<Int> {
-      if errors.covers(row) {
-        total(@terms, row) == @scale.value() * errors.between(row, row)
+      if covariance.covers(row) {
+        total(@terms, row) == @scale.value() * covariance.between(row, row)
       }
     }
 }
 
 // Reveals each quantity's error in turn, from the last. Each term is the variance that goes with
 // it.
-pub fn Squares.new(errors: Covariance) -> Squares {
-  claim result.add_up_to(errors)
+pub fn Squares.new(covariance: Covariance) -> Squares {
+  claim result.add_up_to(covariance)
 
-  count = errors.entries.size
-  var left = copy errors, terms = List<Square>()
+  count = covariance.entries.size
+  var left = copy covariance, terms = List<Square>()
   var scale = Integer.from_int(1), weight = Integer.from_int(1)
   for at in reverse 0..count {
     invariant left.entries.size == count and scale.value() > 0 and terms.size == count - at
     invariant every i, term in terms { term.earlier.size == at + i }
     invariant every row: List<Int> {
       if row.size == count {
-        scale.value() * errors.between(row, row)
+        scale.value() * covariance.between(row, row)
           == total(terms, row) + weight.value() * left.between(row, row)
       }
     }
 
     alone = unit(count, at)
     shares = left.with_each(alone)
-    if shares[at + 1..].any(share => not share.is_zero()) { panic("known errors share nothing") }
+    if shares[at + 1..].any(share => not share.is_zero()) {
+      panic("known covariance share nothing")
+    }
+
     term = Square { weight: copy weight, earlier: copy shares[..at], own: copy shares[at] }
     if term.own.is_zero() {
       if term.earlier.any(share => not share.is_zero()) { panic("nor does an error of zero") }
@@ -73,7 +76,7 @@ pub fn Squares.new(errors: Covariance) -> Squares {
       prove left.between(alone, alone) == term.own.value()
       prove every row: List<Int> {
         if row.size == count {
-          scale.value() * term.own.value() * errors.between(row, row)
+          scale.value() * term.own.value() * covariance.between(row, row)
             == term.of(row)
               + total(scaled, row)
               + weight.value() * factor.value() * smaller.between(row, row)
@@ -84,7 +87,7 @@ pub fn Squares.new(errors: Covariance) -> Squares {
         prove left.between(row, alone) == dot(row, values(shares))
         one_more_term(
           scale.value(),
-          errors.between(row, row),
+          covariance.between(row, row),
           total(terms, row),
           weight.value(),
           left.between(row, row),

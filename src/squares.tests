@@ -3,12 +3,12 @@ type Sources = List<[Part; 4]> where it.size <= 5
 
 // With fewer sources than quantities, some errors follow from the others.
 test "the terms add up to the variance" (sources: Sources, coefficients: [i8; 4]) {
-  errors = Covariance(4, sources.map(source => source.map(part => Integer.from_int(part))))
+  covariance = Covariance(4, sources.map(source => source.map(part => Integer.from_int(part))))
   row = coefficients.map(coefficient => Int(coefficient))
-  squares = Squares(errors)
+  squares = Squares(covariance)
   var total = Integer.from_int(0)
   for at, term in squares.terms { total = total.add(term.at(term.offset(row[..at]), row[at])) }
-  expect squares.scale.sign() > 0 and total == errors.variance(row).mul(squares.scale)
+  expect squares.scale.sign() > 0 and total == covariance.variance(row).mul(squares.scale)
 }
 
 test "a term grows both ways from its turning point" (own: Part, offset: Int) {

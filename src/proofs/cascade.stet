@@ -4,12 +4,12 @@ part of cascade
 // It may need more than 64 bits.
 spec data Factor { value: Int }
 
-// `errors` is what's left of the pool's once those rows are fixed, but for a positive factor.
-spec fn is_left(errors: Covariance, factor: Int, pool: Pool, fixed: [List<Int>]) -> Bool {
-  factor > 0 and errors.entries.size == pool.carriers.count() and every a: List<Int> {
+// `covariance` is what's left of the pool's once those rows are fixed, but for a positive factor.
+spec fn is_left(covariance: Covariance, factor: Int, pool: Pool, fixed: [List<Int>]) -> Bool {
+  factor > 0 and covariance.entries.size == pool.carriers.count() and every a: List<Int> {
     every b: List<Int> {
-      if errors.covers(a) and errors.covers(b) {
-        errors.between(a, b) * factor == pool.errors.after(fixed, a, b)
+      if covariance.covers(a) and covariance.covers(b) {
+        covariance.between(a, b) * factor == pool.covariance.after(fixed, a, b)
       }
     }
   }
@@ -27,7 +27,7 @@ spec fn are_dead_ends(pool: Pool, draft: Draft, rows: [List<Int>]) -> Bool {
 proof fn still_left(
   pool: Pool,
   fixed: [List<Int>],
-  errors: Covariance,
+  covariance: Covariance,
   before: Factor,
   row: List<Int>,
   left: Covariance,
@@ -36,14 +36,14 @@ proof fn still_left(
   spec factor = before.value
   spec common = divisor.value()
 
-  require is_left(errors, factor, pool, fixed), errors.covers(row)
-  require common > 0, left.entries.size == errors.entries.size
+  require is_left(covariance, factor, pool, fixed), covariance.covers(row)
+  require common > 0, left.entries.size == covariance.entries.size
   require every a: List<Int> {
     every b: List<Int> {
-      if errors.covers(a) and errors.covers(b) {
+      if covariance.covers(a) and covariance.covers(b) {
         left.between(a, b) * common
-          == errors.between(row, row) * errors.between(a, b)
-            - errors.between(a, row) * errors.between(b, row)
+          == covariance.between(row, row) * covariance.between(a, b)
+            - covariance.between(a, row) * covariance.between(b, row)
       }
     }
   }
@@ -54,22 +54,23 @@ proof fn still_left(
 proof fn best_of_the_rest(
   pool: Pool,
   draft: Draft,
-  errors: Covariance,
+  covariance: Covariance,
   factor: Factor,
   ruled_out: [List<Int>],
   members: [List<Int>],
 ) {
   spec place = draft.members.size
 
-  require place < members.size, members[..place] == draft.members, errors.covers(members[place])
+  require place < members.size, members[..place] == draft.members, covariance.covers(members[place])
   require draft.columns.size == pool.carriers.count()
-  require is_left(errors, factor.value, pool, draft.members), are_dead_ends(pool, draft, ruled_out)
+  require is_left(covariance, factor.value, pool, draft.members),
+    are_dead_ends(pool, draft, ruled_out)
 
   spec row = members[place]
 
   require every other: List<Int> {
     if pool.could_add(draft, other) and not ruled_out.has(other) {
-      not pool.prefers(other, errors.between(other, other), row, errors.between(row, row))
+      not pool.prefers(other, covariance.between(other, other), row, covariance.between(row, row))
     }
   }
 
@@ -82,9 +83,9 @@ proof fn best_of_the_rest(
         fixed.has(rival)
           or not pool.prefers(
             rival,
-            pool.errors.after(fixed, rival, rival),
+            pool.covariance.after(fixed, rival, rival),
             row,
-            pool.errors.after(fixed, row, row),
+            pool.covariance.after(fixed, row, row),
           )
       }
     }

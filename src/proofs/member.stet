@@ -21,7 +21,7 @@ spec fn Search.is_true(self, best: Candidate?) -> Bool {
     and not @ruled_out.has(found.row)
     and found.step.value() == total(@terms, found.row)
     and found.is_listed == @pool.listed.has(found.row)
-    and found.alone.value() == @pool.errors.between(found.row, found.row)
+    and found.alone.value() == @pool.covariance.between(found.row, found.row)
 }
 
 // The row can't take the place of the best so far.

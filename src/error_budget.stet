@@ -47,7 +47,7 @@ fn as_fraction(metres: F64) -> (Integer, Integer) {
 }
 
 // The errors in the signals' counts, before any is fixed.
-pub fn count_errors(carriers: Carriers, uncertainty: Uncertainty) -> Covariance {
+pub fn count_covariance(carriers: Carriers, uncertainty: Uncertainty) -> Covariance {
   claim result.entries.size == carriers.count()
 
   count = carriers.count()
@@ -65,20 +65,20 @@ pub data Step {
 pub fn steps(carriers: Carriers, uncertainty: Uncertainty, members: [List<Int>]) -> List<Step> {
   count = carriers.count()
   sources = Sources(carriers, uncertainty)
-  var errors = Covariance(count + 2, sources.each), all = List<Step>()
+  var covariance = Covariance(count + 2, sources.each), all = List<Step>()
 
-  // The unit of `errors` is above / below.
+  // The unit of `covariance` is above / below.
   var above = Integer.from_int(1), below = sources.scale.mul(sources.scale)
   for member in members {
     row = member + [0, 0]
-    variance = errors.variance(row)
+    variance = covariance.variance(row)
     error = root(variance.mul(above), below)
-    (left, factor) = errors.given(row)
-    (errors, above, below) = (left, above.mul(factor), below.mul(variance))
+    (left, factor) = covariance.given(row)
+    (covariance, above, below) = (left, above.mul(factor), below.mul(variance))
     all.push(Step {
       error,
-      range: root(errors.entries[count][count].mul(above), below),
-      delay: root(errors.entries[count + 1][count + 1].mul(above), below),
+      range: root(covariance.entries[count][count].mul(above), below),
+      delay: root(covariance.entries[count + 1][count + 1].mul(above), below),
     })
   }
 

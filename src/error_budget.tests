@@ -37,5 +37,5 @@ test "an uncertainty is the decimal that was entered, and not the nearest float"
   carriers = carriers_of("299.792458:0.3")
   uncertainty = Uncertainty { range: 0.4, first_delay: 0.0 }
   scale = Sources(carriers, uncertainty).scale
-  expect count_errors(carriers, uncertainty).variance([2]) == scale.mul(scale)
+  expect count_covariance(carriers, uncertainty).variance([2]) == scale.mul(scale)
 }
