@@ -3,7 +3,7 @@ import big { Integer }
 import ./combination { Carriers }
 import ./covariance { Covariance }
 import ./figures { Uncertainty }
-import ./signal { speed_of_light }
+import ./signal { nanocycles_per_cycle, scaled_cycle, speed_of_light }
 import ./vector { unit }
 
 // What one standard deviation of each independent error adds to each signal's count, in cycles, and
@@ -13,11 +13,18 @@ data Sources { each: List<List<Integer>>, scale: Integer }
 fn Sources.new(carriers: Carriers, uncertainty: Uncertainty) -> Sources {
   claim every source in result.each { source.size == carriers.count() + 2 }
 
-  (range, range_scale) = as_fraction(uncertainty.range)
-  (delay, delay_scale) = as_fraction(uncertainty.first_delay)
-  noise_factor = range_scale.mul(delay_scale).mul(carriers.delay_scale)
-  range_factor = range.mul(delay_scale).mul(carriers.delay_scale).mul_int(1_000_000_000)
-  delay_factor = delay.mul(range_scale).mul_int(1_000_000_000)
+  (range, range_divisor) = as_fraction(uncertainty.range)
+  (delay, delay_divisor) = as_fraction(uncertainty.first_delay)
+
+  // The scale is the product of all that a source would be divided by: those two divisors, the
+  // carriers' delay_scale, the speed of light and the nanocycles in a cycle. Each factor has the
+  // parts of it that its own source doesn't cancel.
+  // - Noise, as a scaled_noise, cancels the speed of light and the nanocycles.
+  // - The range cancels its divisor and the speed of light.
+  // - The delay cancels its divisor, the speed of light and, through each 1/f, the delay_scale.
+  noise_factor = range_divisor.mul(delay_divisor).mul(carriers.delay_scale)
+  range_factor = range.mul(delay_divisor).mul(carriers.delay_scale).mul_int(nanocycles_per_cycle)
+  delay_factor = delay.mul(range_divisor).mul_int(nanocycles_per_cycle)
   var each = List<List<Integer>>()
   for index, signal in carriers.signals {
     noise = Integer.from_i128(signal.scaled_noise()).mul(noise_factor)
@@ -35,7 +42,7 @@ fn Sources.new(carriers: Carriers, uncertainty: Uncertainty) -> Sources {
     carriers.delays.map(part => part.mul(delay_factor).mul_int(first_hertz).mul_int(first_hertz))
       + [zero, delay_factor.mul(carriers.delay_scale).mul_int(speed_of_light)]
   )
-  Sources { each, scale: noise_factor.mul_int(speed_of_light * 1_000_000_000) }
+  Sources { each, scale: noise_factor.mul_int(scaled_cycle) }
 }
 
 // The decimal that the number prints as. A float's own value for 0.1 is a little more, which could

@@ -2,7 +2,7 @@
 // have been chosen.
 import big { Integer }
 import ./combination { Carriers }
-import ./signal { speed_of_light }
+import ./signal { scaled_cycle, speed_of_light }
 
 pub data Figures {
   wavelength: F64,  // in metres
@@ -14,12 +14,12 @@ pub fn Figures.new(carriers: Carriers, coefficients: [Int]) -> Figures {
   require coefficients.size == carriers.count(), carriers.lane(coefficients) > 0
 
   hertz = Integer.from_i128(carriers.lane(coefficients)).mul_int(carriers.lane_hertz)
-  noise_unit = Integer.from_int(speed_of_light * 1_000_000_000)
+  cycle = Integer.from_int(scaled_cycle)
   first_hertz = carriers.signals[0].hertz
   delay = carriers.delay(coefficients).mul_int(first_hertz).mul_int(first_hertz)
   Figures {
     wavelength: ratio(Integer.from_int(speed_of_light), hertz),
-    noise_cycles: ratio(carriers.variance(coefficients), noise_unit.mul(noise_unit)).sqrt(),
+    noise_cycles: ratio(carriers.variance(coefficients), cycle.mul(cycle)).sqrt(),
     delay_ratio: ratio(delay, carriers.delay_scale.mul(hertz)),
   }
 }

@@ -3,6 +3,10 @@
 import decimal
 
 pub const speed_of_light = 299_792_458  // in metres a second, which is exact by definition
+pub const nanocycles_per_cycle = 1_000_000_000
+
+// One cycle, in the unit of Signal.scaled_noise.
+pub const scaled_cycle = speed_of_light * nanocycles_per_cycle
 
 pub type Positive = Int where it > 0
 pub type Noise = nanocycles(Positive) | nanometres(Positive)
