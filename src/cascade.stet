@@ -5,6 +5,7 @@ import big { Integer }
 import ./allowed { is_allowed, is_within }
 import ./basis { Basis, Draft, members_are_not_enough, members_differ }
 import ./covariance { Covariance }
+import ./dead_end { DeadEnds }
 import ./member { Pool, best_member }
 
 // Returns the members in the order of fixing, beginning with those of `start`. Each of the others
@@ -83,7 +84,7 @@ spec fn is_best_at(pool: Pool, members: [List<Int>], place: Int) -> Bool {
 }
 
 // `covariance` is what's left once the draft's members are fixed. A draft can always be completed,
-// but perhaps only from beyond the limit, and then the member that led there is ruled out.
+// but perhaps only from beyond the limit, and then the member that led there is a dead end.
 fn complete(pool: Pool, draft: Draft, covariance: Covariance, factor: ProofOnly<Factor>) -> Basis? {
   proved require draft.columns.size == pool.carriers.count()
   proved require every row in draft.members { is_allowed(pool.carriers, pool.limit, row) }
@@ -96,24 +97,24 @@ fn complete(pool: Pool, draft: Draft, covariance: Covariance, factor: ProofOnly<
 
   if draft.open_places() == 0 { return draft.finish() }
   proof members_are_not_enough(draft)
-  var ruled_out = List<List<Int>>()
+  var dead_ends = DeadEnds {}
   loop {
-    decreases all_rows(pool.limit, draft.columns.size).count(each => not ruled_out.has(each))
+    decreases all_rows(pool.limit, draft.columns.size).count(each => not dead_ends.met.has(each))
 
-    // Ruling those out loses no set.
-    invariant are_dead_ends(pool, draft, ruled_out)
+    // Passing over those loses no set.
+    invariant are_dead_ends(pool, draft, dead_ends.met)
 
-    row = try best_member(pool, draft, covariance, ruled_out)
+    row = try best_member(pool, draft, covariance, dead_ends)
     larger = draft.with_member(row) else panic("the search only finds members that fit")
     (left, common) = covariance.given(row)
     proof still_left(pool, draft.members, covariance, factor, row, left, common)
     spec next = Factor { value: factor.value * factor.value * common.value() }
     if complete(pool, larger, left, proof_only(next)) is some(set) {
-      proof best_of_the_rest(pool, draft, covariance, factor, ruled_out, set.rows)
+      proof best_of_the_rest(pool, draft, covariance, factor, dead_ends.met, set.rows)
       return set
     }
 
-    proof one_fewer(pool.limit, ruled_out, row)
-    ruled_out.push(row)
+    proof one_fewer(pool.limit, dead_ends.met, row)
+    dead_ends.met.push(row)
   }
 }

@@ -1,9 +1,13 @@
-// Tells that nothing within the limit could fill a set's last place, far sooner than a search
-// would.
+// Keeps a cascade's search away from dead ends.
 //
-// A row that could has a share of 1 in the last stand-in, or else its negative does. That share is
-// a sum over the coefficients, so each second half of a row just looks up the first halves that
-// would bring it to 1.
+// A row can join a draft if some set that converts back has both, however large that set's other
+// members are (Draft.fits_at_some_limit). Draft.with_member tells that quickly. But a cascade needs
+// the whole set to be within the limit (Pool.fits_within_limit), which in general takes a search to
+// tell. A dead end is a row within the limit that fits in the first way, and not in the second.
+//
+// A dead end is either met or foreseen. `complete`, in cascade.stet, meets one by trying it and
+// finding no set, and that alone would give the right cascade. Foreseeing only saves time: with one
+// place left, a look-up tells whether anything could fill it, far sooner than a search would.
 part proofs/dead_end
 
 import ./allowed { Limit, is_allowed, is_within }
@@ -11,15 +15,34 @@ import ./basis { Basis, Draft, last_share_is_one, members_are_not_enough }
 import ./combination { Carriers }
 import ./vector { dot, dot_negated }
 
+// The dead ends for one draft's next place.
+pub data DeadEnds { met: List<List<Int>> = [] }
+
+// Whether the row that made the draft `larger` is seen to be a dead end, without trying it. Most
+// cascades have none, so this doesn't look until one has been met. After one there may be
+// thousands.
+pub fn DeadEnds.foresee(self, carriers: Carriers, limit: Limit, larger: Draft) -> Bool {
+  proved require larger.columns.size == carriers.count()
+  claim every set: Basis {
+    if result and is_within(set, carriers, limit) { not set.extends(larger) }
+  }
+
+  larger.open_places() == 1 and not @met.is_empty() and has_no_last_member(carriers, limit, larger)
+}
+
 // What one cycle of each signal adds to a row's share and to its frequency.
 data Weights { shares: List<Int>, lanes: List<Int>, limit: Limit } where shares.size == lanes.size
 
 // What some of a row's coefficients add to those.
 data Sums { share: i128, lane: i128 }
 
-// For a draft with one open place. If its shares need more than 64 bits, this returns false, which
-// leaves the question to the search.
-pub fn is_dead_end(carriers: Carriers, limit: Limit, draft: Draft) -> Bool {
+// Whether nothing within the limit could fill the draft's one open place. If its shares need more
+// than 64 bits, this returns false, which leaves the question to the search.
+//
+// A row that could has a share of 1 in the last stand-in, or else its negative does. That share is
+// a sum over the coefficients, so each second half of a row just looks up the first halves that
+// would bring it to 1.
+fn has_no_last_member(carriers: Carriers, limit: Limit, draft: Draft) -> Bool {
   proved require draft.open_places() == 1 and draft.columns.size == carriers.count()
   claim every set: Basis {
     if result and is_within(set, carriers, limit) { not set.extends(draft) }
@@ -31,7 +54,7 @@ pub fn is_dead_end(carriers: Carriers, limit: Limit, draft: Draft) -> Bool {
   for share in last { shares.push(share.to_int() else return false) }
   weights = Weights { shares, lanes: carriers.lanes, limit }
   prove every row: List<Int> {
-    if is_allowed(carriers, limit, row) and draft.could_take(row) {
+    if is_allowed(carriers, limit, row) and draft.fits_at_some_limit(row) {
       any other: List<Int> { weights.fills(other) }
     }
   } by {

@@ -176,14 +176,15 @@ pub proof fn members_are_not_enough(draft: Draft) {
   }
 }
 
-// The row is a new member of some set that has all of the draft's.
-pub spec fn Draft.could_take(self, row: [Int]) -> Bool {
+// The row is a new member of some set that has all of the draft's. Unlike Pool.fits_within_limit,
+// this lets that set's coefficients be of any size.
+pub spec fn Draft.fits_at_some_limit(self, row: [Int]) -> Bool {
   not @members.has(row) and any set: Basis { set.extends(self) and set.rows.has(row) }
 }
 
 // Whatever could fill the last place has a share of 1 or -1 in its stand-in.
 pub proof fn last_share_is_one(draft: Draft, row: [Int]) {
-  require draft.open_places() == 1, row.size == draft.columns.size, draft.could_take(row)
+  require draft.open_places() == 1, row.size == draft.columns.size, draft.fits_at_some_limit(row)
   claim dot(row, values(draft.columns[draft.members.size])) is 1 | -1
 
   prove every set: Basis {

@@ -9,7 +9,7 @@ import ./allowed { Limit, is_allowed, is_within }
 import ./basis { Basis, Draft, last_share_is_one }
 import ./combination { Carriers, Combination }
 import ./covariance { Covariance }
-import ./dead_end { is_dead_end }
+import ./dead_end { DeadEnds }
 import ./error_budget { count_covariance }
 import ./figures { Uncertainty }
 import ./squares { Square, Squares, first_terms_bound, grows_outwards, total }
@@ -51,7 +51,7 @@ pub spec fn Pool.prefers(self, a: [Int], a_step: Int, b: [Int], b_step: Int) -> 
 }
 
 // The row is a new member of some set within the limit that has all of the draft's.
-pub spec fn Pool.could_add(self, draft: Draft, row: [Int]) -> Bool {
+pub spec fn Pool.fits_within_limit(self, draft: Draft, row: [Int]) -> Bool {
   not draft.members.has(row) and any set: Basis {
     is_within(set, @carriers, @limit) and set.extends(draft) and set.rows.has(row)
   }
@@ -71,27 +71,27 @@ fn Candidate.precedes(self, other: Candidate) -> Bool {
 data Search {
   pool: Pool,
   draft: Draft,
-  ruled_out: List<List<Int>>,
+  dead_ends: DeadEnds,
   terms: List<Square>,
   ceiling: Integer?,  // nothing that the draft could take has a larger step
 }
 
-// The best combination that the draft can take, apart from those that are ruled out, and perhaps
-// other dead ends. `covariance` is what's left once the draft's members are fixed.
+// The best combination that the draft can take, apart from dead ends that are met or foreseen. It
+// may be a dead end itself. `covariance` is what's left once the draft's members are fixed.
 pub fn best_member(
   pool: Pool,
   draft: Draft,
   covariance: Covariance,
-  ruled_out: [List<Int>],
+  dead_ends: DeadEnds,
 ) -> List<Int>? {
   proved require draft.open_places() > 0 and draft.columns.size == pool.carriers.count()
   proved require covariance.entries.size == draft.columns.size
   claim if result is some(row) {
-    is_allowed(pool.carriers, pool.limit, row) and not ruled_out.has(row)
+    is_allowed(pool.carriers, pool.limit, row) and not dead_ends.met.has(row)
   }
 
   claim every other: List<Int> {
-    if pool.could_add(draft, other) and not ruled_out.has(other) {
+    if pool.fits_within_limit(draft, other) and not dead_ends.met.has(other) {
       result is some(row)
         and not pool.prefers(
           other,
@@ -104,7 +104,7 @@ pub fn best_member(
 
   squares = Squares(covariance)
   ceiling = if is_last_step(draft, covariance) { some(copy squares.scale) } else { none }
-  search = Search { pool, draft, ruled_out, terms: copy squares.terms, ceiling }
+  search = Search { pool, draft, dead_ends, terms: copy squares.terms, ceiling }
   var best: Candidate? = none
   _ = search.explore([], Integer.from_int(0), edit best)
   (try best).row
@@ -114,7 +114,7 @@ pub fn best_member(
 // of 1. Few rows can, so without that ceiling the search would try most of the others.
 fn is_last_step(draft: Draft, covariance: Covariance) -> Bool {
   claim every row: List<Int> {
-    if result and row.size == draft.columns.size and draft.could_take(row) {
+    if result and row.size == draft.columns.size and draft.fits_at_some_limit(row) {
       covariance.between(row, row) == 1
     }
   }
@@ -122,7 +122,9 @@ fn is_last_step(draft: Draft, covariance: Covariance) -> Bool {
   if draft.open_places() != 1 { return false }
   last = draft.columns[draft.members.size]
   prove every row: List<Int> {
-    if row.size == draft.columns.size and draft.could_take(row) { dot(row, values(last)) is 1 | -1 }
+    if row.size == draft.columns.size and draft.fits_at_some_limit(row) {
+      dot(row, values(last)) is 1 | -1
+    }
   } by {
     last_share_is_one(draft, row)
   }
@@ -204,7 +206,7 @@ fn Search.consider(self, row: [Int], step: Integer, edit best: Candidate?) {
     if @is_settled(other, old best) or other == row { @is_settled(other, best) }
   }
 
-  if @pool.carriers.lane(row) <= 0 or @ruled_out.has(row) { return }
+  if @pool.carriers.lane(row) <= 0 or @dead_ends.met.has(row) { return }
   candidate = Candidate {
     row,
     step,
@@ -214,10 +216,6 @@ fn Search.consider(self, row: [Int], step: Integer, edit best: Candidate?) {
 
   if best is some(rival) and not candidate.precedes(rival) { return }
   larger = @draft.with_member(row) else return
-
-  // Most cascades meet no dead end, but after one there may be thousands, and it would take a
-  // search to rule out each.
-  may_be_dead_end = larger.open_places() == 1 and not @ruled_out.is_empty()
-  if may_be_dead_end and is_dead_end(@pool.carriers, @pool.limit, larger) { return }
+  if @dead_ends.foresee(@pool.carriers, @pool.limit, larger) { return }
   best = candidate
 }

@@ -5,10 +5,10 @@ fn pool_of(carriers: Carriers, limit: Limit, listed: [List<Int>] = []) -> Pool {
   Pool { carriers, limit, listed, covariance }
 }
 
-fn best_after(pool: Pool, members: [List<Int>], ruled_out: [List<Int>] = []) -> List<Int>? {
+fn best_after(pool: Pool, members: [List<Int>], met: [List<Int>] = []) -> List<Int>? {
   var covariance = copy pool.covariance
   for member in members { covariance = covariance.given(member).0 }
-  best_member(pool, draft_of(pool.carriers.count(), members), covariance, ruled_out)
+  best_member(pool, draft_of(pool.carriers.count(), members), covariance, DeadEnds { met })
 }
 
 test "GPS starts with the extra-wide lane, which can't be taken again" {
@@ -25,7 +25,7 @@ test "a tie goes to a listed combination, and then to the least error alone" {
   expect best_after(pool_of(gps(), 10, [[1, 0, 0]]), []) == [0, 1, -1]
 }
 
-test "what's still tied goes by the coefficients, until all are ruled out" {
+test "what's still tied goes by the coefficients, until all are dead ends" {
   pool = pool_of(carriers_of("1200:0.01 1200:0.01"), 1)
   expect best_after(pool, []) == [1, 0]
   expect best_after(pool, [], [[1, 0]]) == [0, 1]

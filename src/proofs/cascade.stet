@@ -56,7 +56,7 @@ proof fn best_of_the_rest(
   draft: Draft,
   covariance: Covariance,
   factor: Factor,
-  ruled_out: [List<Int>],
+  dead_ends: [List<Int>],
   members: [List<Int>],
 ) {
   spec place = draft.members.size
@@ -64,12 +64,12 @@ proof fn best_of_the_rest(
   require place < members.size, members[..place] == draft.members, covariance.covers(members[place])
   require draft.columns.size == pool.carriers.count()
   require is_left(covariance, factor.value, pool, draft.members),
-    are_dead_ends(pool, draft, ruled_out)
+    are_dead_ends(pool, draft, dead_ends)
 
   spec row = members[place]
 
   require every other: List<Int> {
-    if pool.could_add(draft, other) and not ruled_out.has(other) {
+    if pool.fits_within_limit(draft, other) and not dead_ends.has(other) {
       not pool.prefers(other, covariance.between(other, other), row, covariance.between(row, row))
     }
   }
@@ -122,13 +122,13 @@ proof fn is_among_all_rows(limit: Int, row: [Int]) {
   }
 }
 
-// There are only so many rows to rule out.
-proof fn one_fewer(limit: Int, ruled_out: [List<Int>], row: List<Int>) {
-  require not ruled_out.has(row), every coefficient in row { -limit <= coefficient <= limit }
+// There are only so many dead ends to meet.
+proof fn one_fewer(limit: Int, dead_ends: [List<Int>], row: List<Int>) {
+  require not dead_ends.has(row), every coefficient in row { -limit <= coefficient <= limit }
 
   spec all = all_rows(limit, row.size)
-  claim all.count(each => not (ruled_out + [row]).has(each))
-    < all.count(each => not ruled_out.has(each))
+  claim all.count(each => not (dead_ends + [row]).has(each))
+    < all.count(each => not dead_ends.has(each))
 
   is_among_all_rows(limit, row)
 }

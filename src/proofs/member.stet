@@ -12,13 +12,13 @@ spec fn Search.is_sound(self) -> Bool {
 }
 
 spec fn Search.competes(self, row: [Int]) -> Bool {
-  @pool.could_add(@draft, row) and not @ruled_out.has(row)
+  @pool.fits_within_limit(@draft, row) and not @dead_ends.met.has(row)
 }
 
 spec fn Search.is_true(self, best: Candidate?) -> Bool {
   found = best else return true
   is_allowed(@pool.carriers, @pool.limit, found.row)
-    and not @ruled_out.has(found.row)
+    and not @dead_ends.met.has(found.row)
     and found.step.value() == total(@terms, found.row)
     and found.is_listed == @pool.listed.has(found.row)
     and found.alone.value() == @pool.covariance.between(found.row, found.row)
