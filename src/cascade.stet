@@ -28,18 +28,29 @@ pub fn plan_cascade(pool: Pool, start: Draft) -> Basis? {
   _signals = Basis(pool.carriers.count())
   prove is_within(_signals, pool.carriers, pool.limit)
 
-  var covariance = copy pool.covariance
-  spec var factor = Factor { value: 1 }
+  var residual = Residual { covariance: pool.covariance, factor: proof_only(Factor { value: 1 }) }
   for place, row in start.members {
-    invariant is_left(covariance, factor.value, pool, start.members[..place])
+    invariant residual.is_after(pool, start.members[..place])
 
-    (left, common) = covariance.given(row)
-    proof still_left(pool, start.members[..place], covariance, factor, row, left, common)
-    spec factor = Factor { value: factor.value * factor.value * common.value() }
-    covariance = left
+    residual = residual.after_fixing(pool, start.members[..place], row)
   }
 
-  complete(pool, start, covariance, proof_only(factor))
+  complete(pool, start, residual)
+}
+
+// What's left of the pool's covariance once some members are fixed, divided by a positive factor.
+// That doesn't change which step error is the least, so only the proofs keep it.
+data Residual { covariance: Covariance, factor: ProofOnly<Factor> }
+
+// Fixes one more member. Only the proofs need the pool and the earlier members.
+fn Residual.after_fixing(self, pool: Pool, earlier: [List<Int>], row: List<Int>) -> Residual {
+  proved require @is_after(pool, earlier) and @covariance.covers(row)
+  claim result.is_after(pool, earlier + [row])
+
+  (covariance, common) = @covariance.given(row)
+  proof still_left(pool, earlier, @covariance, @factor, row, covariance, common)
+  spec factor = Factor { value: @factor.value * @factor.value * common.value() }
+  Residual { covariance, factor: proof_only(factor) }
 }
 
 // The set begins with `first`, and each member after those is the best that it could be.
@@ -83,12 +94,12 @@ spec fn is_best_at(pool: Pool, members: [List<Int>], place: Int) -> Bool {
   }
 }
 
-// `covariance` is what's left once the draft's members are fixed. A draft can always be completed,
+// In `residual`, the draft's members are fixed. A draft can always be completed,
 // but perhaps only from beyond the limit, and then the member that led there is a dead end.
-fn complete(pool: Pool, draft: Draft, covariance: Covariance, factor: ProofOnly<Factor>) -> Basis? {
+fn complete(pool: Pool, draft: Draft, residual: Residual) -> Basis? {
   proved require draft.columns.size == pool.carriers.count()
   proved require every row in draft.members { is_allowed(pool.carriers, pool.limit, row) }
-  proved require is_left(covariance, factor.value, pool, draft.members)
+  proved require residual.is_after(pool, draft.members)
   decreases draft.open_places()
   claim if result is some(set) { is_cascade(pool, draft.members, set) }
   claim every other: Basis {
@@ -104,13 +115,13 @@ fn complete(pool: Pool, draft: Draft, covariance: Covariance, factor: ProofOnly<
     // Passing over those loses no set.
     invariant are_dead_ends(pool, draft, dead_ends.met)
 
-    row = try best_member(pool, draft, covariance, dead_ends)
+    row = try best_member(pool, draft, residual.covariance, dead_ends)
     larger = draft.with_member(row) else panic("the search only finds members that fit")
-    (left, common) = covariance.given(row)
-    proof still_left(pool, draft.members, covariance, factor, row, left, common)
-    spec next = Factor { value: factor.value * factor.value * common.value() }
-    if complete(pool, larger, left, proof_only(next)) is some(set) {
-      proof best_of_the_rest(pool, draft, covariance, factor, dead_ends.met, set.rows)
+    next = residual.after_fixing(pool, draft.members, row)
+    if complete(pool, larger, next) is some(set) {
+      proof best_of_the_rest(
+        pool, draft, residual.covariance, residual.factor, dead_ends.met, set.rows,
+      )
       return set
     }
 

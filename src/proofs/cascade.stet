@@ -15,6 +15,10 @@ spec fn is_left(covariance: Covariance, factor: Int, pool: Pool, fixed: [List<In
   }
 }
 
+spec fn Residual.is_after(self, pool: Pool, fixed: [List<Int>]) -> Bool {
+  is_left(@covariance, @factor.value, pool, fixed)
+}
+
 // No set within the limit has the draft's members and one of these rows.
 spec fn are_dead_ends(pool: Pool, draft: Draft, rows: [List<Int>]) -> Bool {
   every other: Basis {
