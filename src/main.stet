@@ -8,8 +8,9 @@ import ./combination { Carriers }
 import ./error_budget { steps }
 import ./figures { Metres, Uncertainty }
 import ./member { Pool }
-import ./named { Refusal, begins_with, check_spelling, read_draft }
+import ./named { begins_with, check_spelling, read_draft }
 import ./recommend { recommend }
+import ./refusal { Refusal }
 import ./report
 import ./signal { Signal }
 import ./tradeoffs { best_tradeoffs }
@@ -43,30 +44,7 @@ Options is cli.Cli {
 }
 
 fn main() -> u8 {
-  options = cli.read<Options>("carriers") catch e { return cli.report(reworded(e)) }
-
-  // The shell splits `--first 1, -1, 0`, and the pieces then look like bad signals.
-  check_spelling(options.first) catch e { return refuse_first(e) }
-  var signals = List<Signal>()
-  for text in options.signals {
-    signal = Signal.parse(text) catch e {
-      io.print_error("carriers: \"{text}\": {e.message}")
-      return 2
-    }
-
-    signals.push(signal)
-  }
-
-  carriers = Carriers(signals)
-  start = read_draft(options.first, carriers, options.limit) catch e { return refuse_first(e) }
-
-  is_large = may_be_slow(signals.size, options.limit, options.cascade)
-  request = Request { options, carriers, start }
-  output = warn_if_slow(is_large, () => analyse(request)) else {
-    io.print_error("carriers: --first: the set can only be completed with a larger --limit")
-    return 2
-  }
-
+  output = answer() catch e { return e.report() }
   io.write_stdout(output) catch e {
     return io.report(3, "carriers: the output is incomplete: {e}")
   }
@@ -74,18 +52,31 @@ fn main() -> u8 {
   0
 }
 
-fn refuse_first(refusal: Refusal) -> u8 {
-  io.print_error("carriers: --first \"{refusal.text}\": {refusal.mistake.message}")
-  2
+// Returns the report. Each step here can refuse the command line, and the first that does is the
+// one that's reported.
+fn answer() -> Text fails Refusal {
+  options = cli.read<Options>("carriers") catch e { fail Refusal.bad_options(e) }
+
+  // The shell splits `--first 1, -1, 0`, and the pieces then look like bad signals.
+  check_spelling(options.first)
+  carriers = Carriers(read_signals(options.signals))
+  start = read_draft(options.first, carriers, options.limit)
+
+  // Only the search can tell that the named members need a larger limit, so that may follow a
+  // warning.
+  is_large = may_be_slow(carriers.count(), options.limit, options.cascade)
+  request = Request { options, carriers, start }
+  warn_if_slow(is_large, () => analyse(request))
 }
 
-// The usual message only asks for a number, but one such as 1e999 gets it too.
-fn reworded(mistake: cli.Error) -> cli.Error {
-  if mistake.reason is not :bad_float { return mistake }
-  cli.invalid(
-    "carriers",
-    "{mistake.name} has to be a number, such as 0.5 or 1e-8, and at most 1e308",
-  )
+fn read_signals(texts: [Text]) -> List<Signal> {
+  var signals = List<Signal>()
+  for text in texts {
+    signal = Signal.parse(text) catch e { fail Refusal.bad_signal(text, e) }
+    signals.push(signal)
+  }
+
+  signals
 }
 
 // The options, and what was read from them. `start` has the named members.
@@ -97,8 +88,7 @@ type Request { options: Options, carriers: Carriers, start: Draft }
   claim begins_with(@start.members, @options.first)
   claim every row in @start.members { is_allowed(@carriers, @options.limit, row) }
 
-// Returns none if no set within the limit has the named members.
-fn analyse(request: Request) -> Text? {
+fn analyse(request: Request) -> Text {
   spec first = request.options.first
 
   // The set that's shown begins with the named combinations, and is shown in that order.
@@ -106,14 +96,15 @@ fn analyse(request: Request) -> Text? {
     begins_with(set.rows, first) and (first.is_empty() or listing == :as_fixed)
   }
 
-  claim if first.is_empty() { result is not none }
+  claim if first.is_empty() { succeeds }
 
   Request { options, carriers, start } = request
   tradeoffs = best_tradeoffs(carriers, options.limit)
   uncertainty = Uncertainty { range: options.range_error, first_delay: options.delay_error }
   (basis, order) = if options.cascade {
     pool = Pool(carriers, options.limit, tradeoffs, uncertainty)
-    (try plan_cascade(pool, start), report.Order.as_fixed)
+    set = plan_cascade(pool, start) else fail Refusal.bad_first(none, :needs_larger_limit)
+    (set, report.Order.as_fixed)
   } else {
     (recommend(carriers, tradeoffs, uncertainty), report.Order.by_error)
   }

@@ -2,18 +2,8 @@
 import ./allowed { Limit, is_allowed, is_within, negative_is_allowed }
 import ./basis { Basis, Draft, members_differ }
 import ./combination { Carriers }
+import ./refusal { Mistake, Refusal }
 import ./vector { dot_negated }
-
-pub table Mistake | message: Str {
-  malformed       | "expected one whole number for each signal, with commas between them and no spaces or decimals"
-  too_many        | "a cascade has only one member for each signal"
-  beyond_limit    | "a coefficient is larger than --limit allows"
-  no_wavelength   | "the frequencies add up to zero, so it has no wavelength"
-  repeated        | "that combination, or its negative, is already named"
-  no_set          | "no set with the combinations named so far converts back to whole cycle counts"
-}
-
-pub data Refusal { text: Text, mistake: Mistake }
 
 // The text spells the row's coefficients, or those of its negative.
 pub spec fn names(text: Str, row: [Int]) -> Bool {
@@ -38,7 +28,7 @@ pub fn check_spelling(texts: [Text]) {
   claim succeeds == every text in texts { is_numbers(text) }
 
   for text in texts {
-    if not is_well_spelt(text) { fail Refusal { text, mistake: :malformed } }
+    if not is_well_spelt(text) { fail Refusal.bad_first(text, :malformed) }
   }
 }
 
@@ -78,8 +68,8 @@ pub fn read_draft(texts: [Text], carriers: Carriers, limit: Limit) -> Draft {
       }
     }
 
-    if draft.open_places() == 0 { fail Refusal { text, mistake: :too_many } }
-    row = read_member(text, carriers, limit) catch mistake { fail Refusal { text, mistake } }
+    if draft.open_places() == 0 { fail Refusal.bad_first(text, :too_many) }
+    row = read_member(text, carriers, limit) catch mistake { fail Refusal.bad_first(text, mistake) }
     prove every set: Basis {
       if is_within(set, carriers, limit) and begins_with(set.rows, texts) {
         set.rows[place] == row and set.extends(draft) and not draft.members.has(row)
@@ -88,8 +78,8 @@ pub fn read_draft(texts: [Text], carriers: Carriers, limit: Limit) -> Draft {
       members_differ(set, place)
     }
 
-    if draft.members.has(row) { fail Refusal { text, mistake: :repeated } }
-    draft = draft.with_member(row) else fail Refusal { text, mistake: :no_set }
+    if draft.members.has(row) { fail Refusal.bad_first(text, :repeated) }
+    draft = draft.with_member(row) else fail Refusal.bad_first(text, :no_set)
   }
 
   draft

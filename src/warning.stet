@@ -20,9 +20,9 @@ pub fn may_be_slow(signal_count: Size, limit: Limit, is_cascade: Bool = false) -
 
 // Returns the search's result, and warns once: at the start if it's expected to be slow, or else
 // as soon as it turns out to be.
-pub fn warn_if_slow<R: Copy + Owned>(
+pub fn warn_if_slow<R: Copy + Owned, E: Copy>(
   is_expected: Bool,
-  search: pure fn() -> R allowing tasks.Pauses,
+  search: pure fn() -> R fails E allowing tasks.Pauses,
 ) -> R {
   if is_expected {
     warn()

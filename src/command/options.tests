@@ -1,6 +1,6 @@
 // The signals, the limit and the two errors on the command line.
 import server/scenarios { run_command }
-import ../main { expect_refusal, with_tool }
+import ../main { expect_refusal, run_refused, with_tool }
 import ./cases { gps, no_noise }
 
 const bad_frequency =
@@ -73,4 +73,20 @@ test "an uncertainty that isn't a number, or is too large for a float, is refuse
     "{gps} {option} {each("nan", "inf", "1e999")}",
     "{option} has to be a number, such as 0.5 or 1e-8, and at most 1e308 (see --help)",
   )
+}
+
+test "of several mistakes, only the first that's checked for is reported" with scenarios {
+  (arguments, start) = each(
+    ("1:1 2 --first 2,2 --first x -l 0", "--limit must be"),
+    ("1:1 2 --first 2,2 --first x", "--first \"x\": expected"),
+    ("1:1 2 --first 2,2", "\"2\": expected"),
+    ("1:1 2:1 --first 2,2 --first 1", "--first \"2,2\": no set"),
+    ("1:1 --first 1 --first 11,1", "--first \"11,1\": a cascade has only"),
+    ("1:1 2:1 --first 11", "--first \"11\": expected"),
+    ("1:1 2:1 --first 12,-6", "--first \"12,-6\": a coefficient"),
+    ("1:1 2:1 --first 4,-2", "--first \"4,-2\": the frequencies"),
+  )
+  with_tool(() => {
+    expect run_refused("{arguments} --cascade").starts_with("carriers: {start}")
+  })
 }
