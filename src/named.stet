@@ -19,16 +19,23 @@ pub spec fn begins_with(members: [List<Int>], texts: [Text]) -> Bool {
 }
 
 // The text is whole numbers, of any size, with commas between them.
-spec fn is_numbers(text: Str) -> Bool {
+pub spec fn is_numbers(text: Str) -> Bool {
   every part in text.split(',').list() { parsed_int(part) is not none }
 }
 
-// Refuses the mistakes that can be told without knowing the signals.
+// Refuses a text that isn't whole numbers, which can be told without knowing the signals. The rest
+// of this module relies on that.
 pub fn check_spelling(texts: [Text]) {
   claim succeeds == every text in texts { is_numbers(text) }
+  claim if fails { fails :bad_first(_, :not_numbers) }
+
+  // Texts that name the first members of some set are never refused.
+  claim every set: Basis {
+    if begins_with(set.rows, texts) { succeeds }
+  }
 
   for text in texts {
-    if not is_well_spelt(text) { fail Refusal.bad_first(text, :malformed) }
+    if not is_well_spelt(text) { fail Refusal.bad_first(text, :not_numbers) }
   }
 }
 
@@ -46,6 +53,7 @@ fn is_well_spelt(text: Str) -> Bool {
 
 // A draft whose members are the named combinations.
 pub fn read_draft(texts: [Text], carriers: Carriers, limit: Limit) -> Draft {
+  proved require every text in texts { is_numbers(text) }
   claim if succeeds {
     result.columns.size == carriers.count()
       and result.members.size == texts.size
@@ -88,6 +96,7 @@ pub fn read_draft(texts: [Text], carriers: Carriers, limit: Limit) -> Draft {
 // Reads coefficients such as "1,-1,0". Of those and their negative, it returns the ones with the
 // positive frequency.
 fn read_member(text: Str, carriers: Carriers, limit: Limit) -> List<Int> {
+  proved require is_numbers(text)
   claim if succeeds { names(text, result) and is_allowed(carriers, limit, result) }
   claim every other: List<Int> {
     if names(text, other) and is_allowed(carriers, limit, other) { succeeds and result == other }
@@ -95,15 +104,18 @@ fn read_member(text: Str, carriers: Carriers, limit: Limit) -> List<Int> {
 
   // Each refusal is true of the text, however many digits its numbers have.
   spec typed = text.split(',').list()
-  claim (fails :malformed) == not (is_numbers(text) and typed.size == carriers.count())
+  claim (fails :wrong_count) == (typed.size != carriers.count())
   claim (fails :beyond_limit)
-    == (not (fails :malformed)
+    == (not (fails :wrong_count)
       and any part in typed { parsed_int(part) is some(number) and number.abs() > limit })
 
   parts = text.split(',').list()
-  if parts.size != carriers.count() or not is_well_spelt(text) { fail Mistake.malformed }
+  if parts.size != carriers.count() { fail Mistake.wrong_count }
   var row = List<Int>()
-  for part in parts { row.push(part.to_int() else fail Mistake.beyond_limit) }
+  for part in parts {
+    row.push(read_coefficient(part, limit) else fail Mistake.beyond_limit)
+  }
+
   prove every other: List<Int> {
     if names(text, other) {
       other == row
@@ -114,11 +126,18 @@ fn read_member(text: Str, carriers: Carriers, limit: Limit) -> List<Int> {
     if other != row { dot_negated(row, other, carriers.lanes) }
   }
 
-  if not row.all(coefficient => -limit <= coefficient <= limit) { fail Mistake.beyond_limit }
-
   lane = carriers.lane(row)
   if lane == 0 { fail Mistake.no_wavelength }
   if lane > 0 { return row }
   proof negative_is_allowed(carriers, limit, row)
   row.map(coefficient => -coefficient)
+}
+
+// Returns none if the whole number is beyond the limit.
+fn read_coefficient(digits: Str, limit: Limit) -> Int? {
+  proved require parsed_int(digits) is not none
+
+  // This only fails for a number that's too large for an Int, and so for any limit.
+  coefficient = try digits.to_int()
+  if -limit <= coefficient <= limit { coefficient } else { none }
 }

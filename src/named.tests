@@ -1,6 +1,7 @@
 import ./samples { gps }
 
 fn members(texts: [Text], limit: Limit = 10) -> List<List<Int>> {
+  check_spelling(texts)
   read_draft(texts, gps(), limit).members
 }
 
@@ -14,9 +15,13 @@ test "it's the frequency that's made positive, and not the first coefficient" {
   expect members([each("-6,1,7", "6,-1,-7")]) == [[-6, 1, 7]]
 }
 
-test "anything but one whole number for each signal is refused" {
-  text = each("", ",,", "1,-1", "1,-1,0,0", "1,-1,0,", "1,,0", "1,-1.5,0", "1.0,0,0", "1, -1, 0")
-  expect members([text]) fails :bad_first(_, :malformed)
+test "anything but whole numbers and commas is refused" {
+  text = each("", ",,", "1,-1,0,", "1,,0", "1,-1.5,0", "1.0,0,0", "1, -1, 0")
+  expect members([text]) fails :bad_first(_, :not_numbers)
+}
+
+test "there has to be one number for each signal" {
+  expect members([each("1,-1", "1,-1,0,0")]) fails :bad_first(_, :wrong_count)
 }
 
 test "a coefficient may reach the limit, but not pass it" {
@@ -28,10 +33,8 @@ test "a coefficient may reach the limit, but not pass it" {
 test "a coefficient may have any number of digits" {
   digits = "9".repeat(each(19, 20, 6000))
   expect members(["0,{each("", "+", "-")}{digits},1"]) fails :bad_first(_, :beyond_limit)
-  expect members([each("{digits}x,0,0", "{digits},x,0", "{digits},0")]) fails :bad_first(
-    _, :malformed,
-  )
-
+  expect members([each("{digits}x,0,0", "{digits},x,0")]) fails :bad_first(_, :not_numbers)
+  expect members(["{digits},0"]) fails :bad_first(_, :wrong_count)
   expect members(["{"0".repeat(30)}1,0,0"]) == [[1, 0, 0]]
 }
 

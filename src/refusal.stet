@@ -9,10 +9,16 @@ pub type Refusal =
   | bad_signal(Text, SignalError)
   | bad_first(Text?, Mistake)  // with the value that's at fault, if it's just one
 
-// What can be wrong with --first.
+const expected_numbers =
+  "expected one whole number for each signal, with commas between them and no spaces or decimals"
+
+// What can be wrong with --first, in the order that it's checked. All the values are checked for
+// the first mistake, then each in turn for those down to `no_set`, and then all together for the
+// last.
 pub table Mistake    | message: Str {
-  malformed          | "expected one whole number for each signal, with commas between them and no spaces or decimals"
+  not_numbers        | expected_numbers
   too_many           | "a cascade has only one member for each signal"
+  wrong_count        | expected_numbers
   beyond_limit       | "a coefficient is larger than --limit allows"
   no_wavelength      | "the frequencies add up to zero, so it has no wavelength"
   repeated           | "that combination, or its negative, is already named"
