@@ -1,19 +1,18 @@
 import cli
 import io
-import ./allowed { Limit, is_allowed }
-import ./basis { Draft }
+import ./allowed { Limit, is_allowed, is_within }
+import ./basis { Basis, Draft }
 import ./cascade { plan_cascade }
 import ./chance { Percent }
 import ./combination { Carriers }
-import ./error_budget { steps }
 import ./figures { Metres, Uncertainty }
+import ./findings { Findings }
 import ./member { Pool }
 import ./named { begins_with, check_spelling, read_draft }
 import ./recommend { recommend }
 import ./refusal { Refusal }
 import ./report
 import ./signal { Signal }
-import ./tradeoffs { best_tradeoffs }
 import ./vector { dot_unit, is_unit }
 import ./warning { may_be_slow, warn_if_slow }
 
@@ -92,39 +91,52 @@ fn analyse(request: Request) -> Text {
   spec first = request.options.first
 
   // The set that's shown begins with the named combinations, and is shown in that order.
-  claim before report.set_section(_, set, _, _, _, listing) {
-    begins_with(set.rows, first) and (first.is_empty() or listing == :as_fixed)
+  claim before report.with_set(_, set, order) {
+    begins_with(set.rows, first) and (first.is_empty() or order == :as_fixed)
   }
 
   claim if first.is_empty() { succeeds }
 
   Request { options, carriers, start } = request
-  tradeoffs = best_tradeoffs(carriers, options.limit)
   uncertainty = Uncertainty { range: options.range_error, first_delay: options.delay_error }
-  (basis, order) = if options.cascade {
-    pool = Pool(carriers, options.limit, tradeoffs, uncertainty)
-    set = plan_cascade(pool, start) else fail Refusal.bad_first(none, :needs_larger_limit)
-    (set, report.Order.as_fixed)
+  findings = Findings.search(carriers, options.limit, uncertainty)
+  if options.cascade {
+    report.with_cascade(
+      findings,
+      choose_cascade(findings, start),
+      options.success else Percent.usual(),
+    )
   } else {
-    (recommend(carriers, tradeoffs, uncertainty), report.Order.by_error)
+    report.with_set(findings, choose_set(findings), :by_error)
   }
+}
+
+fn choose_set(findings: Findings) -> Basis {
+  claim is_within(result, findings.carriers, findings.limit)
+
+  Findings { carriers, limit, uncertainty, tradeoffs } = findings
+  set = recommend(carriers, tradeoffs, uncertainty)
 
   // An original signal is within any limit, and has a wavelength.
-  prove every row in basis.rows { is_allowed(carriers, options.limit, row) } by {
+  prove every row in set.rows { is_allowed(carriers, limit, row) } by {
     if row.find(1) is some(index) and row.size == carriers.count() and is_unit(row, index) {
       dot_unit(row, carriers.lanes, index)
     }
   }
 
-  var sections: List<Text> = [
-    report.signals_section(carriers),
-    report.tradeoffs_section(carriers, options.limit, tradeoffs),
-    report.set_section(carriers, basis, proof_only(options.limit), tradeoffs, uncertainty, order),
-  ]
-  if options.cascade {
-    asked = options.success else Percent.usual()
-    sections.push(report.cascade_section(steps(carriers, uncertainty, basis.rows), asked))
+  set
+}
+
+fn choose_cascade(findings: Findings, start: Draft) -> Basis {
+  proved require start.columns.size == findings.carriers.count()
+  proved require every row in start.members { is_allowed(findings.carriers, findings.limit, row) }
+
+  // The named members are only refused if no set within the limit has them.
+  claim every set: Basis {
+    if is_within(set, findings.carriers, findings.limit) and set.extends(start) { succeeds }
   }
 
-  sections.join("\n")
+  Findings { carriers, limit, uncertainty, tradeoffs } = findings
+  pool = Pool(carriers, limit, tradeoffs, uncertainty)
+  plan_cascade(pool, start) else fail Refusal.bad_first(none, :needs_larger_limit)
 }

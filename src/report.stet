@@ -2,12 +2,13 @@
 import big { Integer }
 import printf
 import unicode { Align }
-import ./allowed { is_allowed }
+import ./allowed { is_allowed, is_within }
 import ./basis { Basis }
 import ./chance { Chance, Percent, safe_count, so_far }
 import ./combination { Carriers, Combination }
 import ./error_budget { Step }
 import ./figures { Figures, Uncertainty }
+import ./findings { Findings }
 import ./tradeoffs { is_beaten, is_best_list }
 import ./vector { unit }
 
@@ -18,7 +19,37 @@ const beaten_note = "beaten, but completes the set"
 const safe_note = "safe"
 const no_delay_free_line = "No combination within this limit is delay-free.\n"
 
-pub fn signals_section(carriers: Carriers) -> Text {
+pub type Order = by_error | as_fixed
+
+// The sections that every report has.
+pub fn with_set(findings: Findings, basis: Basis, order: Order) -> Text {
+  // No member has a coefficient beyond the limit, or lacks a wavelength.
+  proved require is_within(basis, findings.carriers, findings.limit)
+
+  Findings { carriers, limit, uncertainty, tradeoffs } = findings
+  positions = shown_positions(carriers, basis, uncertainty, order)
+  sections: List<Text> = [
+    signals_section(carriers),
+    tradeoffs_section(carriers, limit, tradeoffs),
+    set_section(findings, basis, positions),
+    formulas_section(basis, positions),
+  ]
+  sections.join("\n")
+}
+
+// The report for a set whose counts are fixed in order.
+pub fn with_cascade(findings: Findings, basis: Basis, asked: Percent) -> Text {
+  proved require is_within(basis, findings.carriers, findings.limit)
+
+  with_set(findings, basis, :as_fixed)
+    + "\n"
+    + cascade_section(
+      error_budget.steps(findings.carriers, findings.uncertainty, basis.rows),
+      asked,
+    )
+}
+
+fn signals_section(carriers: Carriers) -> Text {
   var rows: List<List<Text>> = [["", "frequency"] + measure_titles, ["", "MHz"] + measure_units]
   for index, signal in carriers.signals {
     alone = unit(carriers.count(), index)
@@ -28,7 +59,7 @@ pub fn signals_section(carriers: Carriers) -> Text {
   "Signals (delays are for each metre that {signal_name(0)} is delayed)\n" + table_text(rows)
 }
 
-pub fn tradeoffs_section(carriers: Carriers, limit: Int, tradeoffs: [Combination]) -> Text {
+fn tradeoffs_section(carriers: Carriers, limit: Int, tradeoffs: [Combination]) -> Text {
   proved require is_best_list(carriers, limit, tradeoffs)
 
   "Best tradeoffs with coefficients from -{limit} to {limit}\n"
@@ -87,47 +118,52 @@ fn delay_remark(carriers: Carriers, limit: Int, tradeoffs: [Combination]) -> Tex
   if tradeoffs.any(tradeoff => tradeoff.is_delay_free()) { "" } else { no_delay_free_line }
 }
 
-pub type Order = by_error | as_fixed
-
-// Lists the set, and then how to convert back.
-pub fn set_section(
+// The positions of the set's members, in the order that they're shown.
+fn shown_positions(
   carriers: Carriers,
   basis: Basis,
-  limit: ProofOnly<Int>,
-  tradeoffs: [Combination],
   uncertainty: Uncertainty,
-  listing: Order,
-) -> Text {
-  proved require is_best_list(carriers, limit, tradeoffs) and basis.rows.size == carriers.count()
+  order: Order,
+) -> List<Int> {
+  claim is_permutation(result, range_list(0, basis.rows.size))
+  claim if order == :as_fixed { result == range_list(0, basis.rows.size) }
 
-  // No member has a coefficient beyond the limit, or lacks a wavelength.
-  proved require every row in basis.rows { is_allowed(carriers, limit, row) }
-
-  expected_errors = basis.rows.map(row => Figures(carriers, row).expected_error(uncertainty))
-  places = List.filled_by(expected_errors.size, at => at)
-  order = match listing {
-    :by_error => places.sorted_by(at => expected_errors[at])
-    :as_fixed => places
+  positions = List.filled_by(basis.rows.size, at => at)
+  match order {
+    :by_error =>
+      positions.sorted_by(at => Figures(carriers, basis.rows[at]).expected_error(uncertainty))
+    :as_fixed => positions
   }
+}
 
+fn set_section(findings: Findings, basis: Basis, positions: [Int]) -> Text {
+  proved require is_within(basis, findings.carriers, findings.limit)
+
+  Findings { carriers, limit, uncertainty, tradeoffs } = findings
   names = [Text()] + signal_names(carriers)
   var rows: List<List<Text>> = [
     names + measure_titles + ["error"],
     names.map(_ => Text()) + measure_units + ["cycles"],
   ]
-  for place, at in order {
+  for place, at in positions {
     member = carriers.combine(basis.rows[at])
     var row = [member_name(place)] + combination_cells(carriers, member)
-    row.push(number_text(expected_errors[at], 4))
-    row.append(member_notes(carriers, limit, tradeoffs, member))
+    row.push(number_text(Figures(carriers, member.coefficients).expected_error(uncertainty), 4))
+    row.append(member_notes(carriers, proof_only(limit), tradeoffs, member))
     rows.push(row)
   }
 
-  var text = "Recommended set, for a range known to {uncertainty.range} m"
-  text.add(" and a delay known to {uncertainty.first_delay} m\n{table_text(rows)}")
-  text.add("\nOriginal cycle counts\n")
-  for index in 0..carriers.count() {
-    text.add("  {signal_name(index)} = {sum_text(basis.formula(order, index))}\n")
+  "Recommended set, for a range known to {uncertainty.range} m"
+    + " and a delay known to {uncertainty.first_delay} m\n{table_text(rows)}"
+}
+
+// How to convert back.
+fn formulas_section(basis: Basis, positions: [Int]) -> Text {
+  proved require is_permutation(positions, range_list(0, basis.rows.size))
+
+  var text = "Original cycle counts\n"
+  for index in 0..basis.rows.size {
+    text.add("  {signal_name(index)} = {sum_text(basis.formula(positions, index))}\n")
   }
 
   text
@@ -153,7 +189,7 @@ fn member_notes(
   cells
 }
 
-pub fn cascade_section(steps: [Step], asked: Percent) -> Text {
+fn cascade_section(steps: [Step], asked: Percent) -> Text {
   chances = steps.map(step => Chance.of_rounding(step.error))
   totals = so_far(chances)
   safe = safe_count(chances, asked)
