@@ -18,9 +18,10 @@ pub spec fn begins_with(members: [List<Int>], texts: [Text]) -> Bool {
   texts.size <= members.size and every place, text in texts { names(text, members[place]) }
 }
 
-// The text is whole numbers, of any size, with commas between them.
+// The text is whole numbers, of any size, with commas between them. This is in a `proved require`,
+// where calling `list` would make many other proofs assume that it returns.
 pub spec fn is_numbers(text: Str) -> Bool {
-  every part in text.split(',').list() { parsed_int(part) is not none }
+  every part in text.split(',').remaining() { parsed_int(part) is not none }
 }
 
 // Refuses a text that isn't whole numbers, which can be told without knowing the signals. The rest
