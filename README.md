@@ -1,9 +1,15 @@
 # carriers
 
-Finds whole-number combinations of navigation signals that lengthen the wavelength or cancel the delay that goes as 1/f², and shows what each costs in noise. It lists the best tradeoffs, and recommends a set from which the original cycle counts can be recovered. With `--cascade`, it also gives the order in which to fix that set's counts, and says which are safe to round.
+This command helps an analyst choose how to combine the signals of a navigation satellite, so that their cycles are easier to count.
+
+A receiver measures the phase of each signal to a few millimetres, but it can't tell how many whole cycles lie between it and the satellite. That unknown whole number is the signal's *cycle count*. To *fix* a count is to round an estimate of it to the nearest whole number, and to treat it as known from then on. That's only safe if the estimate's error is well under half a cycle. The error comes from the signal's noise, from doubt about the *range* to the satellite, and from doubt about a *delay* in the atmosphere, which varies as 1/f² with the frequency f.
+
+A *combination* adds whole multiples of the signals' phases, so it has a whole cycle count of its own. It may have a far longer wavelength, or cancel the delay, but it usually has more noise. The command lists the combinations that make the best tradeoffs, and recommends a set of them from which the original cycle counts can be recovered.
 
 ## Running it
-Build it with `stet release -o out/carriers`. Give each signal as `MHZ:NOISE`, with the noise as a standard deviation in cycles (`1575.42:0.01`) or in millimetres (`1575.42:2mm`). For GPS L1, L2 and L5:
+Build it with `stet release -o out/carriers`. Give each signal as `MHZ:NOISE`, with the noise as a standard deviation in cycles (`1575.42:0.01`) or in millimetres (`1575.42:2mm`).
+
+In the report, N1, N2 and so on stand for the signals and their cycle counts, in the order that you gave them. C1, C2 and so on stand for the *members* of the recommended set, and their counts. A combination is shown by its *coefficients*, which are its multiples of each signal, so 0, 1, -1 means N2 - N3. Here is the report for the GPS signals L1, L2 and L5:
 
     $ out/carriers 1575.42:0.01 1227.60:0.01 1176.45:0.01 --limit 24
     Signals (delays are for each metre that N1 is delayed)
@@ -45,6 +51,8 @@ Build it with `stet release -o out/carriers`. Give each signal as `MHZ:NOISE`, w
       N2 = 21*C1 + 4*C2 - C3
       N3 = 20*C1 + 4*C2 - C3
 
+C1 and C2 have errors of about a tenth of a cycle, so their counts can be fixed. C3's error is over a cycle, so it needs a better figure for the delay first. Once all three are fixed, the formulas at the end give the original counts.
+
 | Option | Default | Meaning |
 |-|-|-|
 | `-l`, `--limit N` | 10 | Coefficients run from -N to N |
@@ -57,7 +65,7 @@ Build it with `stet release -o out/carriers`. Give each signal as `MHZ:NOISE`, w
 It exits with 2 for a mistake on the command line, and with 3 if it can't write its output.
 
 ## Reading the output
-For coefficients k, frequencies f and noise σ in cycles, with phases combined in cycles:
+Phases are combined in cycles. In these formulas, k is a coefficient, f is a frequency, σ is a noise level in cycles and c is the speed of light.
 
 | Column | Value |
 |-|-|
@@ -66,19 +74,49 @@ For coefficients k, frequencies f and noise σ in cycles, with phases combined i
 | delay, cycles/m | (f₁² / c) Σ k/f, which times the wavelength is the delay in m/m |
 | error, cycles | The noise, the range error and the delay error, in cycles, added in squares |
 
-One combination *beats* another if its wavelength is no shorter, its noise and the size of its delay in cycles are no larger, and it's better in at least one. So L1 - L2 isn't listed above: L2 - L5 beats it. Combinations whose frequencies add up to zero have no wavelength, and take no part.
+One combination *beats* another if its wavelength is no shorter, its noise and the size of its delay in cycles are no larger, and it's better in at least one. So L1 - L2 isn't listed above: L2 - L5 beats it. Combinations that tie on all three don't beat each other, so they're all listed. Combinations whose frequencies add up to zero have no wavelength and take no part, even as delay-free ones. A combination and its negative count as one, and the one with the positive frequency is shown.
 
-Without `--cascade`, the set is made of listed combinations, and its largest error is as small as they allow. It's shown in order of error. A count can only be rounded safely if its error is well under half a cycle, so C3 above needs a better delay figure first. If the listed combinations hold no set that converts back, original signals fill it up, marked `beaten, but completes the set`. `--cascade` may use any combination within the limit, so it can find a set with far smaller errors.
+Without `--cascade`, the set is made of listed combinations, and its largest error is as small as they allow. It's shown in order of error. If the listed combinations hold no set that converts back, original signals fill it up, marked `beaten, but completes the set`.
 
 ## Planning a cascade
-Each count that's fixed sharpens the range and the delay for the next. With `--cascade`, the set is shown in the order of fixing, and the report for GPS at the default limit ends like this:
+A *cascade* fixes the counts one after another, and each count that's fixed sharpens the range and the delay for the next. Reach for `--cascade` when the recommended set has an error that's too large to round, or when you want to know which counts are safe to fix, and in what order. For these three signals, the set's largest error is 2.63 cycles. The dots stand for the first two tables.
+
+    $ out/carriers 1575.42:2mm 1227.60:2mm 1207.14:2mm --delay-error 0.01
+    ...
+    Recommended set, for a range known to 0.5 m and a delay known to 0.01 m
+          N1  N2  N3  wavelength   noise   noise     delay    delay   error
+                               m  cycles      mm  cycles/m      m/m  cycles
+      C1   0   1  -1     14.6526  0.0115  168.30   -0.1143  -1.6749  0.0360
+      C2   0   0   1      0.2483  0.0081    2.00    6.8583   1.7032  2.0145
+      C3   1   0   0      0.1903  0.0105    2.00    5.2550   1.0000  2.6281
+
+    Original cycle counts
+      N1 = C3
+      N2 = C1 + C2
+      N3 = C2
+
+A cascade may use any combination within the limit, even a beaten one. Here that brings the set's largest error down to 0.19 cycles, before any count is fixed. The set is now shown in the order of fixing, and a last table has a row for each step.
+
+    $ out/carriers 1575.42:2mm 1227.60:2mm 1207.14:2mm --delay-error 0.01 --cascade
+    ...
+    Recommended set, for a range known to 0.5 m and a delay known to 0.01 m
+          N1   N2  N3  wavelength   noise    noise     delay     delay   error
+                                m  cycles       mm  cycles/m       m/m  cycles
+      C1   0    1  -1     14.6526  0.0115   168.30   -0.1143   -1.6749  0.0360
+      C2  -3   -4   8     14.6526  0.0789  1155.41   12.1252  177.6655  0.1486  beaten, but completes the set
+      C3   4  -10   5      4.8842  0.1005   490.75  -12.1281  -59.2363  0.1878  beaten, but completes the set
+
+    Original cycle counts
+      N1 = 60*C1 + 5*C2 + 4*C3
+      N2 = 47*C1 + 4*C2 + 3*C3
+      N3 = 46*C1 + 4*C2 + 3*C3
 
     Cascade, with each count fixed before the next
            error   chance   so far   range   delay
           cycles        %        %       m       m
-      C1  0.0913  99.9999  99.9999  0.1783  0.0947  safe
-      C2  0.1110  99.9993  99.9993  0.1158  0.0875  safe
-      C3  1.0668  36.0719  36.0716  0.0051  0.0036
+      C1  0.0360  99.9999  99.9999  0.1602  0.0100  safe
+      C2  0.1485  99.9242  99.9242  0.1299  0.0057  safe
+      C3  0.1649  99.7566  99.6810  0.0051  0.0034
     Safe at 99.9%: 2 of 3.
 
 | Column | Value |
@@ -93,7 +131,7 @@ Chances are rounded down, and never show more than 99.9999. The exit code is 0 h
 Each member that you don't name has the least step error of all the combinations within the limit, listed or beaten, with which the set can still be completed within it. A listed combination wins a tie, then the least error alone, and then the greater coefficient of N1, of N2, and so on. Errors are compared exactly. Any member that's beaten is marked as above.
 
 ### Starting from your own combinations
-`--first` names a member by its coefficients, in the order of the signals. For a GPS receiver that fixes L2 - L5 and then L1 - L2:
+`--first` names a member by its coefficients, in the order of the signals. This plans for a GPS receiver that fixes L2 - L5 and then L1 - L2:
 
     $ out/carriers 1575.42:0.01 1227.60:0.01 1176.45:0.01 --cascade --first 0,1,-1 --first 1,-1,0
 
@@ -113,8 +151,13 @@ A cascade takes longer. Three real signals at a limit of 100, four at 20 or five
 
 The command warns on standard error before a search that's large enough that it may be long, which for a cascade is sooner. Any other search gets the same warning if it's still going after five seconds, as those with absurd errors may be.
 
-## What's proved
-For any signals and any limit, with exact arithmetic. A combination here is one that has a wavelength.
+## How far you can trust it
+Some of what the command does is *proved*, which means that the compiler has checked it for every possible input. It's proved that no listed combination is beaten and no unbeaten one is missed, that one called delay-free cancels the delay exactly, and that the recommended set converts back to the original whole counts.
+
+The rest is only *tested*, on chosen and random inputs. That includes every printed wavelength, noise, delay, error and chance, and so whether a count is really safe to fix. It also includes the layout of the report, the messages and the speed. The tests compare the figures with a separate, slow calculation that tries every combination. The sections below give the exact promises and their limits.
+
+### What's proved
+These hold for any signals and any limit, with exact arithmetic. A combination here is one that has a wavelength.
 
 **The input**
 - Each frequency and noise level is read exactly as it was typed, or refused. A well-formed signal whose numbers can be held exactly is read.
@@ -153,17 +196,17 @@ The search and both ways of choosing a set come to an end. How soon isn't proved
 - They say nothing about the printed wavelengths, noise, delays, errors and chances, which are floats. Without `--cascade`, the set is chosen by those unproved errors.
 - They cover runs that don't stop on a run-time check, and they rely on the claims of Stet's libraries for decimals and big integers.
 
-## What's checked at run time
+### What's checked at run time
 Indexes and sums in fixed-width integers are checked as the program runs, where they aren't proved. So is each conversion of an exact measure to a float. A cascade also checks a few facts of its algebra on every run, such as that no variance it divides by is zero, and that each member it finds fits the set. A failed check stops it with exit code 101 before any of the report is printed. No input is known that makes one fail.
 
-## What's only tested
-- The printed report. A test draws up to four signals, with real and extreme frequencies and noise in both units, runs the command and reads its output back. It compares every row, figure, note and formula, their order and the choice of set with a separate model, which tries every combination in exact fractions (src/model.tests, src/printed.tests). The drawn limits go up to 24 for two signals, 5 for three and 2 for four.
-- That no combination is listed twice, by the same test.
-- The printed cascade, in the same way, with errors from 0 to a million metres. Its model takes step errors from determinants and chances from Simpson's rule (src/cascade_model.tests). That covers the order of the members, every figure, the `safe` notes and the last line. It's run with named members too, with those that have to be refused, and with those that would have been chosen anyway.
-- Reading `--success`, by examples and drawn values. Chances that come very close to it or to 100%, by examples.
-- The column titles and layout, the options and their defaults, the messages and the exit codes, by examples.
-- That large searches finish in practice, by test/run.sh.
-- That the quick sizes take under ten seconds, with drawn signals in several orders (test/orders.sh) and drawn members (test/named.sh), and that slower runs warn in time (test/silence.sh). Set `SEED` or `ROUNDS` to draw other cases, or more.
+### What's only tested
+- The printed report is compared with a model. A test draws up to four signals, with real and extreme frequencies and noise in both units, runs the command and reads its output back. It compares every row, figure, note and formula, their order and the choice of set with a separate model, which tries every combination in exact fractions (src/model.tests, src/printed.tests). The drawn limits go up to 24 for two signals, 5 for three and 2 for four.
+- The same test checks that no combination is listed twice.
+- The printed cascade is tested in the same way, with errors from 0 to a million metres. Its model takes step errors from determinants and chances from Simpson's rule (src/cascade_model.tests). That covers the order of the members, every figure, the `safe` notes and the last line. It's run with named members too, with those that have to be refused, and with those that would have been chosen anyway.
+- Reading `--success` is tested by examples and drawn values. Chances that come very close to it or to 100% are tested by examples.
+- The column titles and layout, the options and their defaults, the messages and the exit codes are tested by examples (src/command/).
+- test/run.sh checks that large searches finish in practice.
+- Other scripts check that the quick sizes take under ten seconds, with drawn signals in several orders (test/orders.sh) and drawn members (test/named.sh), and that slower runs warn in time (test/silence.sh). Set `SEED` or `ROUNDS` to draw other cases, or more.
 
 Without `--cascade`, the set is only compared with sets of listed combinations and original signals. One that used other beaten combinations could have smaller errors.
 
