@@ -130,6 +130,8 @@ fn read_member(text: Str, carriers: Carriers, limit: Limit) -> List<Int> {
   lane = carriers.lane(row)
   if lane == 0 { fail Mistake.no_wavelength }
   if lane > 0 { return row }
+
+  // The negative has the positive frequency, and is within the limit too.
   proof negative_is_allowed(carriers, limit, row)
   row.map(coefficient => -coefficient)
 }

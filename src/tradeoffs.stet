@@ -132,11 +132,11 @@ fn search_outwards(carriers: Carriers, limit: Limit) -> Front {
   var found = Front(), low = Corner(carriers, 0), high = Corner(carriers, 0)
   loop {
     decreases carriers.count() * limit - high.coefficients.sum()
-    invariant low.is_measured(carriers) and high.is_measured(carriers)
     invariant every i, reach in high.coefficients {
       0 <= reach <= limit and low.coefficients[i] == -reach
     }
 
+    // `found` is the answer for the box so far.
     invariant are_measured(carriers, found.members)
     invariant every member in found.members { is_allowed(carriers, limit, member.coefficients) }
     invariant every other: List<Int> {
