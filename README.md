@@ -152,9 +152,9 @@ A cascade takes longer. Three real signals at a limit of 100, four at 20 or five
 The command warns on standard error before a search that's large enough that it may be long, which for a cascade is sooner. Any other search gets the same warning if it's still going after five seconds, as those with absurd errors may be.
 
 ## How far you can trust it
-Some of what the command does is *proved*, which means that the compiler has checked it for every possible input. It's proved that no listed combination is beaten and no unbeaten one is missed, that one called delay-free cancels the delay exactly, and that the recommended set converts back to the original whole counts.
+Some of what the command does is *proved*, which means that the compiler has checked it for every possible input. Above all, it's proved that no listed combination is beaten and no unbeaten one is missed, that one called delay-free cancels the delay exactly, and that the recommended set converts back to the original whole counts.
 
-The rest is only *tested*, on chosen and random inputs. That includes every printed wavelength, noise, delay, error and chance, and so whether a count is really safe to fix. It also includes the layout of the report, the messages and the speed. The tests compare the figures with a separate, slow calculation that tries every combination. The sections below give the exact promises and their limits.
+Other things are only *tested*, on chosen and random inputs. They include every printed wavelength, noise, delay, error and chance, and so whether a count is really safe to fix. They also include putting the results into the printed text, the messages and the speed. The tests compare the figures with a separate, slow calculation that tries every combination. The sections below give the exact promises and their limits.
 
 ### What's proved
 These hold for any signals and any limit, with exact arithmetic. A combination here is one that has a wavelength.
